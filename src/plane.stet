@@ -1,0 +1,71 @@
+// The ocean is a flat grid of whole nautical miles, and a bearing is whole degrees clockwise from
+// north. Whole numbers make a track exactly the sum of its legs.
+
+pub type Bearing = Int where 0 <= it < 360
+
+// A position, or the step from one position to another.
+pub data Miles { east: Int, north: Int }
+
+pub const nowhere = Miles { east: 0, north: 0 }
+
+pub fn Miles.plus(self, step: Miles) -> Miles {
+  Miles { east: @east + step.east, north: @north + step.north }
+}
+
+pub fn Miles.minus(self, step: Miles) -> Miles {
+  Miles { east: @east - step.east, north: @north - step.north }
+}
+
+pub spec fn leads_to(from: Miles, step: Miles, to: Miles) -> Bool {
+  from.east + step.east == to.east and from.north + step.north == to.north
+}
+
+pub fn Miles.dot(self, other: Miles) -> Int { @east * other.east + @north * other.north }
+
+pub fn Miles.squared(self) -> Int { @east * @east + @north * @north }
+
+// Returns the length, to the nearest mile.
+pub fn Miles.length(self) -> Int { ((4 * @squared()).isqrt() + 1) / 2 }
+
+pub fn Miles.is_within(self, radius: Int, center: Miles) -> Bool {
+  @minus(center).squared() <= radius * radius
+}
+
+// Returns the direction of a step, to the nearest degree. A step of no length has none.
+pub fn Miles.bearing(self) -> Bearing? {
+  if self == nowhere { return none }
+  degrees = F64(@east).atan2(F64(@north)).to_degrees().round()
+  (degrees.to_int() else panic("an angle is finite")).floor_mod(360)
+}
+
+pub fn turned(bearing: Bearing, degrees: i32) -> Bearing { (bearing + degrees).floor_mod(360) }
+
+const sine_scale = 1_000_000
+
+type Sine = Int where -sine_scale <= it <= sine_scale
+type Sines = List<Sine> where it.size == 360
+
+const sines: Sines = List.filled_by(360, degrees => scaled_sine(degrees))
+
+fn scaled_sine(degrees: Int) -> Sine {
+  scaled = (F64(degrees).to_radians().sin() * F64(sine_scale)).round()
+  scaled.to_int(-sine_scale, sine_scale) else panic("a sine is from -1 to 1")
+}
+
+// Returns the step made by moving on a bearing, with each part rounded to the nearest mile.
+pub fn travel(bearing: Bearing, knots: u16, minutes: u16) -> Miles {
+  sixtieths: Int = knots * minutes
+  Miles {
+    east: part(sixtieths, sines[bearing]),
+    north: part(sixtieths, sines[turned(bearing, 90)]),
+  }
+}
+
+pub fn step(bearing: Bearing, miles: u16) -> Miles { travel(bearing, miles, 60) }
+
+// Half a mile rounds away from zero, so that opposite bearings give opposite steps.
+fn part(sixtieths: Int, sine: Sine) -> Int {
+  mile = 60 * sine_scale
+  miles = (sixtieths * sine.abs() + mile / 2) / mile
+  if sine < 0 { -miles } else { miles }
+}

@@ -1,0 +1,118 @@
+// Where the bird really goes. Nothing here knows what the student believes: a heading is all that
+// comes in.
+import ./ocean { Island, Minutes, Ocean, Spell, Wind, airspeed_knots }
+import ./plane { Bearing, Miles, leads_to }
+
+// How far away an island can be seen.
+pub const sight_miles = 15
+
+// The bird looks around this often, so a leg that's cut short still lasts a round number of
+// minutes.
+const lookout_minutes = 10
+
+pub data Leg { heading: Bearing, wind: Wind, minutes: Minutes }
+
+// The step that the bird would make in still air.
+pub fn Leg.air_run(self) -> Miles { plane.travel(@heading, airspeed_knots, u16(@minutes)) }
+
+// The step that the wind adds.
+pub fn Leg.drift(self) -> Miles {
+  plane.travel(plane.turned(@wind.from, 180), u16(@wind.knots), u16(@minutes))
+}
+
+pub fn Leg.ground_run(self) -> Miles { @air_run().plus(@drift()) }
+
+pub type Bird {
+  pub readonly sea: Ocean,
+  pub readonly legs: List<Leg>,
+  // The start, and then the end of each leg.
+  pub readonly track: List<Miles>,
+  // The weather that hasn't been flown through yet.
+  pub readonly ahead: List<Spell>,
+}
+  // The true track follows from the legs' headings, winds and minutes alone.
+  claim @track.size == @legs.size + 1
+    and @track[0] == @sea.start
+    and every i in 0..@legs.size { leads_to(@track[i], @legs[i].ground_run(), @track[i + 1]) }
+
+  // Every minute of the weather is either in a leg or still ahead.
+  claim @legs.sum(leg => leg.minutes) + @ahead.sum(spell => spell.minutes)
+    == @sea.weather.sum(spell => spell.minutes)
+
+pub fn Bird.new(take sea: Ocean) -> Bird {
+  claim result.sea == sea and result.legs.is_empty()
+
+  Bird { legs: [], track: [sea.start], ahead: sea.weather, sea }
+}
+
+pub fn Bird.position(self) -> Miles { @track[@legs.size] }
+
+pub fn Bird.has_landed(self) -> Bool { @sea.is_land(@position()) }
+
+pub fn Bird.minutes_flown(self) -> Int {
+  claim result == @legs.sum(leg => leg.minutes)
+
+  @legs.sum(leg => Int(leg.minutes))
+}
+
+pub fn Bird.minutes_left(self) -> Int {
+  claim result + @legs.sum(leg => leg.minutes) == @sea.weather.sum(spell => spell.minutes)
+
+  @ahead.sum(spell => Int(spell.minutes))
+}
+
+pub fn Bird.island_in_sight(self) -> Island? {
+  claim if result is some(island) {
+    @sea.islands.has(island) and @position().is_within(sight_miles, island.position)
+  }
+
+  @sea.islands.first_where(island => @position().is_within(sight_miles, island.position))
+}
+
+// Flies one leg, which lasts until the wind changes or something comes into sight.
+pub fn Bird.fly(edit self, heading: Bearing) {
+  require not @ahead.is_empty()
+
+  claim @sea == old @sea
+  claim @legs.size == (old @legs).size + 1 and @legs[..@legs.size - 1] == old @legs
+  claim @legs.last() is some(leg)
+    and leg.heading == heading
+    and leg.wind == (old @ahead)[0].wind
+    and leg.minutes <= (old @ahead)[0].minutes
+
+  // Each leg uses up some of the weather, so a flight can't go on for ever.
+  claim @ahead.sum(spell => spell.minutes) < (old @ahead).sum(spell => spell.minutes)
+
+  spell = @ahead[0]
+  leg = next_leg(@sea, @position(), heading, spell)
+  @track.push(@position().plus(leg.ground_run()))
+  @legs.push(leg)
+  if leg.minutes < spell.minutes {
+    @ahead[0].minutes = spell.minutes - leg.minutes
+  } else {
+    _ = @ahead.remove(0)
+  }
+}
+
+fn next_leg(sea: Ocean, from: Miles, heading: Bearing, spell: Spell) -> Leg {
+  claim result.heading == heading and result.wind == spell.wind and result.minutes <= spell.minutes
+
+  var before = from
+  for minutes in lookout_minutes..spell.minutes by lookout_minutes {
+    leg = Leg { heading, wind: spell.wind, minutes }
+    here = from.plus(leg.ground_run())
+    if sea.is_land(here) or sea.islands.any(island => comes_into_sight(island, before, here)) {
+      return leg
+    }
+
+    before = here
+  }
+
+  Leg { heading, wind: spell.wind, minutes: spell.minutes }
+}
+
+// An island that's already in sight doesn't stop the bird again as it flies past.
+fn comes_into_sight(island: Island, before: Miles, here: Miles) -> Bool {
+  here.is_within(sight_miles, island.position)
+    and not before.is_within(sight_miles, island.position)
+}

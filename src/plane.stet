@@ -25,7 +25,11 @@ pub fn Miles.dot(self, other: Miles) -> Int { @east * other.east + @north * othe
 pub fn Miles.squared(self) -> Int { @east * @east + @north * @north }
 
 // Returns the length, to the nearest mile.
-pub fn Miles.length(self) -> Int { ((4 * @squared()).isqrt() + 1) / 2 }
+pub fn Miles.length(self) -> Int {
+  claim result >= 0 and (result == 0) == (self == nowhere)
+
+  ((4 * @squared()).isqrt() + 1) / 2
+}
 
 pub fn Miles.is_within(self, radius: Int, center: Miles) -> Bool {
   @minus(center).squared() <= radius * radius

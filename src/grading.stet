@@ -1,0 +1,84 @@
+// Grades one leg, and divides its error among three causes.
+import ./bird { Leg }
+import ./plane { Miles, leads_to }
+
+// What the student seems to have done with the wind, and how many drifts that adds to the air run.
+pub table WindUse | drifts: Int {
+  allowed_for     | 1
+  left_out        | 0
+  reversed        | -1
+}
+
+// An error in miles, by its cause.
+pub data Charges { wind: Size = 0, direction: Size = 0, distance: Size = 0 }
+
+pub fn Charges.total(self) -> Int { @wind + @direction + @distance }
+
+pub fn Charges.plus(self, other: Charges) -> Charges {
+  Charges {
+    wind: @wind + other.wind,
+    direction: @direction + other.direction,
+    distance: @distance + other.distance,
+  }
+}
+
+pub data Grade {
+  // Where the leg would have ended, had it begun where the student believed.
+  answer: Miles,
+  // The step from the answer to the estimate.
+  error: Miles,
+  wind_use: WindUse,
+  charges: Charges,
+}
+
+// `from` is where the student believed the leg began. The true position plays no part.
+pub fn grade(leg: Leg, from: Miles, estimate: Miles) -> Grade {
+  claim leads_to(from, leg.ground_run(), result.answer)
+  claim leads_to(result.answer, result.error, estimate)
+
+  // The three charges add up to the miss, and only a right answer is free.
+  claim result.charges.total() == result.error.length()
+  claim (result.charges.total() == 0) == (estimate == result.answer)
+
+  // Nobody is blamed for forgetting a wind that didn't move the bird.
+  claim if leg.drift() == plane.nowhere { result.charges.wind == 0 }
+
+  answer = from.plus(leg.ground_run())
+  error = estimate.minus(answer)
+  reckoned = estimate.minus(from)
+  wind_use = guess_wind_use(leg, reckoned)
+
+  // The wind is charged with the miles that getting it right would have saved.
+  intended = run_with(leg, wind_use)
+  rest = reckoned.minus(intended).length()
+  distance = distance_share(rest, reckoned, intended)
+  charges = Charges { wind: error.length() - rest, direction: rest - distance, distance }
+  Grade { answer, error, wind_use, charges }
+}
+
+fn run_with(leg: Leg, wind_use: WindUse) -> Miles {
+  drift = leg.drift()
+  leg.air_run()
+    .plus(Miles { east: wind_use.drifts * drift.east, north: wind_use.drifts * drift.north })
+}
+
+// Any error can be put down to direction and distance, so the wind is blamed only if a slip with it
+// explains at least half of the miss.
+fn guess_wind_use(leg: Leg, reckoned: Miles) -> WindUse {
+  miss = reckoned.minus(leg.ground_run()).length()
+  if_left_out = reckoned.minus(run_with(leg, :left_out)).length()
+  if_reversed = reckoned.minus(run_with(leg, :reversed)).length()
+  if miss == 0 or 2 * min(if_left_out, if_reversed) > miss { return :allowed_for }
+  if if_left_out <= if_reversed { :left_out } else { :reversed }
+}
+
+// Returns how many of `miles` are due to the two steps' lengths, and not to the angle between them.
+// For lengths a and b, the law of cosines splits the square of their gap into (a - b)², which comes
+// from the lengths alone, and 2ab(1 - cos angle). The miles are shared in that proportion.
+fn distance_share(miles: Int, reckoned: Miles, intended: Miles) -> Int {
+  gap_squared = reckoned.minus(intended).squared()
+  if gap_squared == 0 { return 0 }
+  both_lengths = (reckoned.squared() * intended.squared()).isqrt()
+  stretch_squared = reckoned.squared() + intended.squared() - 2 * both_lengths
+  (2 * miles * stretch_squared + gap_squared) / (2 * gap_squared)
+}

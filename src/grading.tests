@@ -1,0 +1,81 @@
+import ./ocean { Wind }
+import ./samples { at, calm, westerly }
+
+// The air run is 60 north and the drift is 20 east, so from (100, 100) the answer is (120, 160).
+const crosswind_leg = Leg { heading: 0, wind: westerly, minutes: 120 }
+
+fn graded(east: Int, north: Int) -> Grade { grade(crosswind_leg, at(100, 100), at(east, north)) }
+
+test "the right answer costs nothing" {
+  expect graded(120, 160)
+    == Grade { answer: at(120, 160), error: at(0, 0), wind_use: :allowed_for, charges: Charges {} }
+}
+
+test "wind that's left out or reversed is forgotten wind" {
+  expect graded(100, 160).wind_use == :left_out and graded(100, 160).charges == Charges { wind: 20 }
+  expect graded(80, 160).wind_use == :reversed and graded(80, 160).charges == Charges { wind: 40 }
+}
+
+test "the right distance on the wrong bearing is wrong direction" {
+  expect graded(160, 120).charges == Charges { direction: 57 }  // Sine and cosine were swapped.
+  expect graded(80, 40).charges == Charges { direction: 126 }   // The step was subtracted.
+}
+
+test "the wrong distance on the right bearing is wrong distance" {
+  expect graded(140, 220).charges == Charges { distance: 63 }
+  expect graded(110, 130).charges == Charges { distance: 32 }
+  expect graded(100, 100).charges == Charges { distance: 63 }
+}
+
+test "two slips on one leg are both charged" {
+  expect graded(100, 168).charges == Charges { wind: 14, distance: 8 }
+  still_air = Leg { heading: 0, wind: calm, minutes: 120 }
+  expect grade(still_air, at(0, 0), at(42, 56)).charges == Charges { direction: 40, distance: 2 }
+}
+
+test "the wind is blamed only if it explains half of the miss" {
+  expect graded(100, 171).wind_use == :left_out     // It would be 11 miles out, and not 23.
+  expect graded(100, 172).wind_use == :allowed_for  // It would be 12, and not 23.
+}
+
+test "a forgotten headwind isn't taken for wrong distance" {
+  leg = Leg { heading: 90, wind: Wind { from: 90, knots: 10 }, minutes: 120 }
+  expect grade(leg, at(0, 0), at(60, 0)).charges == Charges { wind: 20 }
+}
+
+test "on any leg, an answer for still air is charged to the wind alone" (leg: Leg) {
+  expect grade(leg, at(0, 0), leg.air_run()).charges == Charges { wind: leg.drift().length() }
+}
+
+test "a grade is the same wherever the leg was believed to begin" (
+  leg: Leg,
+  east: i8,
+  north: i8,
+  shift: (i8, i8),
+) {
+  from = at(shift.0, shift.1)
+  expect grade(leg, from, from.plus(at(east, north))).charges
+    == grade(leg, at(0, 0), at(east, north)).charges
+}
+
+test "in still air, the shares agree with a protractor and a ruler" (
+  heading: plane.Bearing,
+  east: i16,
+  north: i16,
+) {
+  leg = Leg { heading, wind: calm, minutes: 240 }
+  run = leg.air_run()
+  stretch = F64(east).hypot(F64(north)) - F64(run.east).hypot(F64(run.north))
+  miss = F64(east - run.east).hypot(F64(north - run.north))
+  charges = grade(leg, at(0, 0), at(east, north)).charges
+  expect miss == 0.0 or F64(charges.distance).is_near(stretch * stretch / miss, 1.5)
+}
+
+test "however wild an estimate is, its charges add up to the miss" (
+  leg: Leg,
+  east: i16,
+  north: i16,
+) {
+  found = grade(leg, at(0, 0), at(east, north))
+  expect found.charges.total() == at(east, north).minus(leg.ground_run()).length()
+}

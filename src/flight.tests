@@ -1,0 +1,74 @@
+import ./samples { at, strait, westerly }
+
+// Heads north through the strait, with one estimate for each leg.
+fn reckoned(estimates: [Miles]) -> Flight {
+  var flight = Flight.new(strait())
+  for estimate in estimates {
+    flight.steer(0)
+    flight.log_estimate(estimate)
+  }
+
+  flight
+}
+
+test "a heading is asked for, and then an estimate" {
+  var flight = Flight.new(strait())
+  expect flight.stage() == :steering(Spell { wind: westerly, minutes: 120 })
+  flight.steer(0)
+  expect flight.stage() == :reckoning(Leg { heading: 0, wind: westerly, minutes: 120 }, :open_sea)
+  flight.log_estimate(at(1, 2))
+  expect flight.stage() is :steering(_) and flight.belief() == at(1, 2)
+}
+
+test "one early error is charged once" {
+  flight = reckoned([at(100, 160), at(100, 205), at(100, 280), at(100, 300)])
+  expect List.filled_by(4, index => flight.grade(index).charges.total()) == [20, 0, 0, 0]
+  expect flight.charges() == Charges { wind: 20 }
+}
+
+test "the track is revealed only after the last estimate" {
+  var flight = reckoned([at(0, 0), at(0, 0), at(0, 0)])
+  flight.steer(0)
+  expect flight.stage() is :reckoning(_, :land)
+  flight.log_estimate(at(0, 0))
+  track: List<Miles> = [at(100, 100), at(120, 160), at(120, 205), at(120, 280), at(120, 300)]
+  expect flight.stage() == :over(Outcome { has_landed: true, track })
+}
+
+type Guess { east: i16, north: i16 }
+
+// Plays to the end, and uses the headings and the guesses again if they run out.
+fn played(number: u32, headings: [Bearing], guesses: [Guess]) -> Flight {
+  var flight = Flight.new(ocean.invent(number))
+  loop {
+    turn = flight.log.size
+    match flight.stage() {
+      :steering(_) => flight.steer(headings[turn % headings.size])
+      :reckoning(..) => {
+        guess = guesses[turn % guesses.size]
+        flight.log_estimate(at(guess.east, guess.north))
+      }
+      :over(_) => return flight
+    }
+  }
+}
+
+type Headings = List<Bearing> where it.size > 0
+type Guesses = List<Guess> where it.size > 0
+
+test "two students who steer alike fly the same track" (
+  number: u32,
+  headings: Headings,
+  one: Guesses,
+  other: Guesses,
+) {
+  expect played(number, headings, one).stage() == played(number, headings, other).stage()
+}
+
+test "the legs' errors and minutes add up" (number: u32, headings: Headings, guesses: Guesses) {
+  flight = played(number, headings, guesses)
+  var position = flight.bird.position()
+  for index in 0..flight.log.size { position = position.plus(flight.grade(index).error) }
+  expect position == flight.belief()
+  expect flight.log.sum(entry => Int(entry.leg.minutes)) == flight.minutes_flown()
+}

@@ -5,8 +5,11 @@ import ./grading { Charges, Grade }
 import ./ocean { Island, Ocean, Spell }
 import ./plane { Bearing, Miles }
 
-// A line of the log. `from` is where the student believed the leg began.
-pub data Entry { leg: Leg, from: Miles, estimate: Miles }
+// A line of the log. `from` is where the student believed the leg began, and `fix` is a correction
+// that they took from an island afterward.
+pub data Entry { leg: Leg, from: Miles, estimate: Miles, fix: Miles? = none }
+
+pub fn Entry.belief(self) -> Miles { @fix else @estimate }
 
 // What's in sight at the end of a leg.
 pub type Lookout = open_sea | island | land
@@ -14,17 +17,28 @@ pub type Lookout = open_sea | island | land
 pub data Outcome { has_landed: Bool, track: List<Miles> }
 
 // What the student is asked for next, with all that they may know.
-pub type Stage = steering(Spell) | reckoning(Leg, Lookout) | over(Outcome)
+pub type Stage =
+  | steering(Spell)
+  | reckoning(Leg, Lookout)
+  | sighting(island: Island, position: Miles)
+  | over(Outcome)
 
-pub type Flight { bird: Bird, pub readonly log: List<Entry> }
+pub type Flight { bird: Bird, pub readonly log: List<Entry>, may_take_fix: Bool = false }
   // The log has each leg that was flown, apart from one that's waiting for its estimate.
   claim @log.size <= @bird.legs.size <= @log.size + 1
     and every i in 0..@log.size { @log[i].leg == @bird.legs[i] }
 
   // Each leg is graded from where the student believed it began.
   claim every i in 0..@log.size {
-    @log[i].from == if i == 0 { @bird.sea.start } else { @log[i - 1].estimate }
+    @log[i].from == if i == 0 { @bird.sea.start } else { @log[i - 1].belief() }
   }
+
+  // A fix is where the bird really was.
+  claim every i in 0..@log.size {
+    @log[i].fix is none or @log[i].fix == some(@bird.track[i + 1])
+  }
+
+  claim if @may_take_fix { 0 < @log.size == @bird.legs.size }
 
 pub fn Flight.new(take sea: Ocean) -> Flight { Flight { bird: Bird.new(sea), log: [] } }
 
@@ -36,7 +50,7 @@ pub fn Flight.minutes_left(self) -> Int { @bird.minutes_left() }
 
 // Where the student believes the bird was at the end of the log.
 pub fn Flight.belief(self) -> Miles {
-  if @log.last() is some(entry) { entry.estimate } else { @bird.sea.start }
+  if @log.last() is some(entry) { entry.belief() } else { @bird.sea.start }
 }
 
 pub fn Flight.grade(self, index: Size) -> Grade {
@@ -68,9 +82,21 @@ pub fn Flight.stage(self) -> Stage {
 
   claim if result is :over(outcome) { outcome.track == @bird.track }
 
+  // Before that, the bird's position is given only beside an island, once the estimate is in.
+  claim if result is :sighting(island, position) {
+    position == @bird.position()
+      and @log.size == @bird.legs.size
+      and @bird.sea.islands.has(island)
+      and position.is_within(bird.sight_miles, island.position)
+  }
+
   if @log.size < @bird.legs.size { return :reckoning(@bird.legs[@log.size], @lookout()) }
   if @bird.has_landed() or @bird.ahead.is_empty() {
     return :over(Outcome { has_landed: @bird.has_landed(), track: @bird.track })
+  }
+
+  if @may_take_fix and @bird.island_in_sight() is some(island) {
+    return :sighting(island, @bird.position())
   }
 
   :steering(@bird.ahead[0])
@@ -93,6 +119,7 @@ pub fn Flight.steer(edit self, heading: Bearing) {
 
   claim @log == old @log
 
+  @may_take_fix = false
   @bird.fly(heading)
 }
 
@@ -103,4 +130,23 @@ pub fn Flight.log_estimate(edit self, estimate: Miles) {
   claim @belief() == estimate and @log[..@log.size - 1] == old @log
 
   @log.push(Entry { leg: @bird.legs[@log.size], from: @belief(), estimate })
+  @may_take_fix = true
+}
+
+// The estimate stays in the log, and is graded as it was typed.
+pub fn Flight.take_fix(edit self) {
+  require @stage() is :sighting(..)
+
+  claim @bird == old @bird and @belief() == @bird.position()
+  claim @log.size == (old @log).size
+    and every i in 0..@log.size { @log[i].estimate == (old @log)[i].estimate }
+
+  @log[@log.size - 1].fix = @bird.position()
+  @may_take_fix = false
+}
+
+pub fn Flight.ignore_sighting(edit self) {
+  claim @bird == old @bird and @log == old @log
+
+  @may_take_fix = false
 }

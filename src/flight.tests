@@ -1,9 +1,10 @@
 import ./samples { at, strait, westerly }
 
-// Heads north through the strait, with one estimate for each leg.
+// Heads north through the strait, with one estimate for each leg and no fix.
 fn reckoned(estimates: [Miles]) -> Flight {
   var flight = Flight.new(strait())
   for estimate in estimates {
+    flight.ignore_sighting()
     flight.steer(0)
     flight.log_estimate(estimate)
   }
@@ -35,7 +36,24 @@ test "the track is revealed only after the last estimate" {
   expect flight.stage() == :over(Outcome { has_landed: true, track })
 }
 
-type Guess { east: i16, north: i16 }
+test "an island offers a fix, but only once the estimate is in" {
+  var flight = reckoned([at(100, 160)])
+  flight.steer(0)
+  expect flight.stage() is :reckoning(_, :island)
+  flight.log_estimate(at(100, 205))
+  expect flight.stage() == :sighting(strait().islands[0], at(120, 205))
+}
+
+test "the leg after a fix is graded from the fix, and earlier charges stand" {
+  var flight = reckoned([at(100, 160), at(100, 205)])
+  flight.take_fix()
+  expect flight.stage() is :steering(_) and flight.belief() == at(120, 205)
+  flight.steer(0)
+  flight.log_estimate(at(120, 280))
+  expect flight.charges() == Charges { wind: 20 }
+}
+
+type Guess { east: i16, north: i16, takes_fix: Bool }
 
 // Plays to the end, and uses the headings and the guesses again if they run out.
 fn played(number: u32, headings: [Bearing], guesses: [Guess]) -> Flight {
@@ -47,6 +65,11 @@ fn played(number: u32, headings: [Bearing], guesses: [Guess]) -> Flight {
       :reckoning(..) => {
         guess = guesses[turn % guesses.size]
         flight.log_estimate(at(guess.east, guess.north))
+      }
+      :sighting(..) => if guesses[turn % guesses.size].takes_fix {
+        flight.take_fix()
+      } else {
+        flight.ignore_sighting()
       }
       :over(_) => return flight
     }
@@ -65,10 +88,18 @@ test "two students who steer alike fly the same track" (
   expect played(number, headings, one).stage() == played(number, headings, other).stage()
 }
 
-test "the legs' errors and minutes add up" (number: u32, headings: Headings, guesses: Guesses) {
+test "the legs' errors, corrections and minutes add up" (
+  number: u32,
+  headings: Headings,
+  guesses: Guesses,
+) {
   flight = played(number, headings, guesses)
   var position = flight.bird.position()
-  for index in 0..flight.log.size { position = position.plus(flight.grade(index).error) }
+  for index, entry in flight.log {
+    correction = entry.belief().minus(entry.estimate)
+    position = position.plus(flight.grade(index).error).plus(correction)
+  }
+
   expect position == flight.belief()
   expect flight.log.sum(entry => Int(entry.leg.minutes)) == flight.minutes_flown()
 }

@@ -1,0 +1,136 @@
+// The screen during a flight: what the student knows, and the fields that they type in.
+import extra/term_ui as ui
+import extra/tui { Run, Style }
+import ./app { App }
+import ./bird { Leg }
+import ./flight { Flight, Lookout }
+import ./form { Field, Form }
+import ./ocean { Island, Spell, Wind }
+import ./plane { Miles }
+import ./styles
+import ./wording { right }
+
+const label_width = 12
+
+// Lays out the screen around the panel for the current stage.
+fn layout(flight: Flight, title: Str, children: fn()) {
+  ui.column(width: :fixed(39), height: :fill, () => {
+    ui.panel(title, padding: (1, 0), children)
+    ui.panel("Log", height: :fill, padding: (1, 0), () => log(flight))
+  })
+}
+
+pub fn steering(edit app: App, spell: Spell) {
+  layout(app.flight, "Leg {app.flight.log.size + 1}", () => {
+    briefing(app.flight, spell.wind, spell.minutes)
+    field(app.form, :heading)
+    ui.label("")
+    ui.label("")
+    prompt(app, "Steer for the estuary, and allow for the wind.")
+  })
+
+  form_keys(edit app, "fly")
+}
+
+pub fn reckoning(edit app: App, leg: Leg, lookout: Lookout) {
+  layout(app.flight, "Leg {app.flight.log.size + 1}", () => {
+    briefing(app.flight, leg.wind, leg.minutes)
+    fact("Heading", wording.degrees(leg.heading))
+    field(app.form, :east)
+    field(app.form, :north)
+    prompt(app, question(lookout, leg.minutes))
+  })
+
+  form_keys(edit app, "log it")
+}
+
+fn question(lookout: Lookout, minutes: Int) -> Text {
+  match lookout {
+    :open_sea => "Open sea after {minutes} minutes.\nWhere do you reckon you are?"
+    :island => "An island, after {minutes} minutes!\nFirst, where do you reckon you are?"
+    :land => "Land below, after {minutes} minutes!\nWhere do you reckon you are?"
+  }
+}
+
+pub fn sighting(edit app: App, island: Island, position: Miles) {
+  belief = app.flight.belief()
+  layout(app.flight, "Sighting", () => {
+    ui.label("It's {island.name}!", style: Style { ..styles.land, bold: true })
+    ui.label("")
+    fact("Charted at", wording.position(island.position))
+    fact("It bears", wording.bearing_and_range(island.position.minus(position)))
+    fact("So you're at", wording.position(position), styles.strong)
+    ui.label("")
+    fact("You reckoned", wording.position(belief), styles.believed)
+    fact("Out by", "{position.minus(belief).length()} nm")
+    ui.label("")
+    ui.text("Take the fix, and the next leg\nis graded from there.")
+  })
+
+  if ui.is_pressed(:enter, help: "take the fix") { app.flight.take_fix() }
+  if ui.is_pressed(:char('k'), help: "keep my reckoning") { app.flight.ignore_sighting() }
+}
+
+fn briefing(flight: Flight, wind: Wind, minutes: Int) {
+  estuary = flight.sea().estuary
+  fact("Leg begins", wording.position(flight.belief()), styles.believed)
+  fact("Estuary", wording.position(estuary), styles.land)
+  fact("  from there", wording.bearing_and_range(estuary.minus(flight.belief())), styles.land)
+  fact("Airspeed", "{ocean.airspeed_knots} knots")
+  fact("Wind", wording.wind(wind), styles.strong)
+  fact("Time", "{minutes} minutes", styles.strong)
+}
+
+fn fact(name: Str, value: Str, style: Style = styles.plain) {
+  ui.styled_text(
+    [Run { text: "{name.pad_end(label_width)} ", style: styles.faint }, Run { text: value, style }],
+    wraps: false,
+  )
+}
+
+fn field(form: Form, which: Field) {
+  has_focus = form.focus == which
+  typed = form.text(which) + if has_focus { "_" } else { "" }
+  fact(which.title, typed.pad_end(6), Style { reverse: has_focus, underline: not has_focus })
+}
+
+fn prompt(app: App, text: Str) {
+  ui.column(height: :fixed(2), () => {
+    if app.refusal is some(refusal) {
+      ui.text(refusal.message, style: styles.warning)
+    } else {
+      ui.text(text)
+    }
+  })
+}
+
+fn form_keys(edit app: App, enter_help: Str) {
+  for digit in "0123456789".chars {
+    if ui.is_pressed(:char(digit)) { app.form.type_digit(digit) }
+  }
+
+  if ui.is_pressed(:char('-')) { app.form.type_minus() }
+  if ui.is_pressed(:backspace) { app.form.erase() }
+  for key in [tui.Key.tab, :up, :down, :char(' '), :char(',')] {
+    if ui.is_pressed(key) { app.form.switch_field() }
+  }
+
+  if ui.is_pressed(:enter, help: enter_help) { app.enter() }
+}
+
+fn log(flight: Flight) {
+  ui.label("leg  hdg   wind  min  east north", style: styles.faint)
+  ui.scroll_list("log", flight.log.size, follows_end: true, takes_focus: false, index => {
+    entry = flight.log[index]
+    leg = entry.leg
+    wind = "{leg.wind.from.zero_pad(3)}/{leg.wind.knots.zero_pad(2)}"
+    ui.label(
+      "{right(index + 1, 3)}  {leg.heading.zero_pad(3)} {wind} {right(leg.minutes, 4)}{columns(entry.estimate)}"
+    )
+    if entry.fix is some(fix) {
+      ui.label("     fix from island{columns(fix)}", style: styles.land)
+    }
+  })
+}
+
+fn columns(position: Miles) -> Text { right(position.east, 6) + right(position.north, 6) }

@@ -1,0 +1,36 @@
+import ./player { keys_to_sighting, screen_after }
+
+test "a leg begins with its wind, its minutes and where it's believed to begin" {
+  screen = screen_after("")
+  expect screen.contains("Wind         from 270°, 10 knots")
+  expect screen.contains("Time         120 minutes") and screen.contains("Airspeed     30 knots")
+  expect screen.contains("Leg begins   100 E  100 N") and screen.contains("006°, 201 nm")
+}
+
+test "a heading and an estimate go in the log" {
+  expect screen_after("45\r1").contains("Heading      045°")
+  screen = screen_after("45\r162{each("\r", "\t", " ", ",")}-1429\x7f\r")
+  expect screen.contains("1  045 270/10  120   162  -142") and screen.contains("Leg 2")
+  expect screen.contains("flown 2h00, strength for 7h00")
+}
+
+test "a refused heading isn't flown, and the warning goes at the next key" {
+  expect screen_after("400\r").contains("from 0 to 360") and screen_after("400\r").contains("400_")
+  expect screen_after("400\r").contains("flown 0h00")
+  expect not screen_after("400\r\x7f").contains("from 0 to 360")
+}
+
+test "an island is named only after the estimate" {
+  screen = screen_after("0\r100\r160\r0\r")
+  expect screen.contains("An island, after 90 minutes!") and not screen.contains("205")
+  expect screen_after(keys_to_sighting).contains("It's Tern Rock!")
+  expect screen_after(keys_to_sighting).contains("It bears     037°, 15 nm")
+  expect screen_after(keys_to_sighting).contains("So you're at 120 E  205 N")
+}
+
+test "a fix can be taken or left" {
+  taken = screen_after(keys_to_sighting + "\r")
+  expect taken.contains("Leg begins   120 E  205 N")
+  expect taken.contains("fix from island   120   205")
+  expect screen_after(keys_to_sighting + "k").contains("Leg begins   100 E  205 N")
+}

@@ -1,0 +1,27 @@
+// Plays the whole interface with no terminal.
+import extra/term_ui as ui
+import ./app { App }
+import ./ocean { Ocean }
+import ./samples
+import ./view
+
+pub data Player { app: App, session: ui.Session }
+
+pub fn Player.new(take sea: Ocean, size: (Int, Int) = (80, 24)) -> Player {
+  Player { app: App.new(sea), session: ui.Session.new(size) }
+}
+
+// Returns the text on the screen after these keys.
+pub fn Player.press(edit self, keys: Str) -> Text {
+  @session.send_keys(keys)
+  @session.render((edit provider) => with ui.View = edit provider { view.show(edit @app) }).text()
+}
+
+// These cross `samples.strait`. The student forgets the first leg's wind, and slips on no other.
+pub const keys_to_sighting = "0\r100\r160\r" + "0\r100\r205\r"
+pub const keys_to_landfall = keys_to_sighting + "\r" + "0\r120\r280\r" + "0\r120\r300\r"
+
+pub fn screen_after(keys: Str) -> Text {
+  var player = Player.new(samples.strait())
+  player.press(keys)
+}

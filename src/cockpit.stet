@@ -3,6 +3,7 @@ import extra/term_ui as ui
 import extra/tui { Run, Style }
 import ./app { App }
 import ./bird { Leg }
+import ./chart
 import ./flight { Flight, Lookout }
 import ./form { Field, Form }
 import ./ocean { Island, Spell, Wind }
@@ -13,15 +14,21 @@ import ./wording { right }
 const label_width = 12
 
 // Lays out the screen around the panel for the current stage.
-fn layout(flight: Flight, title: Str, children: fn()) {
-  ui.column(width: :fixed(39), height: :fill, () => {
-    ui.panel(title, padding: (1, 0), children)
-    ui.panel("Log", height: :fill, padding: (1, 0), () => log(flight))
+fn layout(flight: Flight, title: Str, draft: Miles?, children: fn()) {
+  ui.row(height: :fill, () => {
+    ui.column(width: :fixed(39), () => {
+      ui.panel(title, padding: (1, 0), children)
+      ui.panel("Log", height: :fill, padding: (1, 0), () => log(flight))
+    })
+
+    ui.panel("Chart, by your reckoning ◆", width: :fill, () => {
+      chart.in_flight(flight.sea(), flight.log, flight.belief(), draft)
+    })
   })
 }
 
 pub fn steering(edit app: App, spell: Spell) {
-  layout(app.flight, "Leg {app.flight.log.size + 1}", () => {
+  layout(app.flight, "Leg {app.flight.log.size + 1}", none, () => {
     briefing(app.flight, spell.wind, spell.minutes)
     field(app.form, :heading)
     ui.label("")
@@ -33,7 +40,7 @@ pub fn steering(edit app: App, spell: Spell) {
 }
 
 pub fn reckoning(edit app: App, leg: Leg, lookout: Lookout) {
-  layout(app.flight, "Leg {app.flight.log.size + 1}", () => {
+  layout(app.flight, "Leg {app.flight.log.size + 1}", app.form.estimate(), () => {
     briefing(app.flight, leg.wind, leg.minutes)
     fact("Heading", wording.degrees(leg.heading))
     field(app.form, :east)
@@ -54,7 +61,7 @@ fn question(lookout: Lookout, minutes: Int) -> Text {
 
 pub fn sighting(edit app: App, island: Island, position: Miles) {
   belief = app.flight.belief()
-  layout(app.flight, "Sighting", () => {
+  layout(app.flight, "Sighting", none, () => {
     ui.label("It's {island.name}!", style: Style { ..styles.land, bold: true })
     ui.label("")
     fact("Charted at", wording.position(island.position))

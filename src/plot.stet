@@ -6,7 +6,7 @@ import ./styles
 
 pub table Stroke | dots_apart: Int {
   solid          | 1
-  dotted         | 3
+  dotted         | 2
 }
 
 // The dots that are set in one cell.

@@ -14,7 +14,7 @@ test "a line is solid or dotted" {
   var plot = square()
   plot.line(at(0, 100), at(50, 100), :solid, styles.plain)
   plot.line(at(0, 50), at(50, 50), :dotted, styles.plain)
-  expect rows_of(plot).filter(row => not row.is_empty()) == ["⠤⠤⠤⠤⠤⠤⠄", "⠄⠠ ⠄⠠ ⠄"]
+  expect rows_of(plot).filter(row => not row.is_empty()) == ["⠤⠤⠤⠤⠤⠤⠄", "⠄⠄⠄⠄⠄⠄⠄"]
 }
 
 test "the grid's numbers line up with its crosses" {

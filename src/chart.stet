@@ -1,0 +1,55 @@
+// The charts. The one for a flight in progress isn't given the true track, so it can't show it.
+import extra/term_ui as ui
+import extra/tui { Style }
+import ./flight { Entry }
+import ./ocean { Ocean }
+import ./plane { Miles }
+import ./plot { Plot }
+import ./styles
+
+// `draft` is an estimate that's still being typed. Drawing it lets the student see a slip of the
+// finger before it's logged.
+pub fn in_flight(sea: Ocean, log: [Entry], belief: Miles, draft: Miles?) {
+  ui.canvas((edit frame) => {
+    var plot = Plot.new(frame.columns, frame.rows, landmarks(sea) + believed_positions(log))
+    background(edit plot, sea)
+    believed_track(edit plot, log)
+    if draft is some(position) { plot.line(belief, position, :dotted, styles.faint) }
+    mark_landmarks(edit plot, sea)
+    plot.mark(belief, '◆', styles.believed)
+    if draft is some(position) { plot.mark(position, '?', styles.strong) }
+    name_landmarks(edit plot, sea)
+    frame = plot.frame
+  })
+}
+
+fn landmarks(sea: Ocean) -> List<Miles> {
+  sea.islands.map(island => island.position) + [sea.start, sea.estuary]
+}
+
+fn believed_positions(log: [Entry]) -> List<Miles> {
+  log.map(entry => entry.estimate) + log.map(entry => entry.belief())
+}
+
+fn background(edit plot: Plot, sea: Ocean) {
+  plot.shade(Style { ..styles.land, dim: true }, position => sea.is_land(position))
+  plot.grid()
+}
+
+// A fix shows as a break in the track.
+fn believed_track(edit plot: Plot, log: [Entry]) {
+  for entry in log {
+    plot.line(entry.from, entry.estimate, :dotted, styles.believed)
+  }
+}
+
+fn mark_landmarks(edit plot: Plot, sea: Ocean) {
+  plot.mark(sea.start, 'S', styles.strong)
+  plot.mark(sea.estuary, '★', Style { ..styles.land, bold: true })
+  for island in sea.islands { plot.mark(island.position, '▲', styles.land) }
+}
+
+fn name_landmarks(edit plot: Plot, sea: Ocean) {
+  plot.name(sea.estuary, "Estuary", Style { ..styles.land, bold: true })
+  for island in sea.islands { plot.name(island.position, island.name, styles.land) }
+}

@@ -8,6 +8,8 @@ pub data App {
   form: Form = Form.for_heading(),
   // Why the last key was refused, if it was.
   refusal: Refusal? = none,
+  // The position in the log of the leg that's selected in the debrief.
+  selected_leg: Size = 0,
 }
 
 pub fn App.new(take sea: Ocean) -> App { App { flight: Flight.new(sea) } }

@@ -1,6 +1,6 @@
 // The charts. The one for a flight in progress isn't given the true track, so it can't show it.
 import extra/term_ui as ui
-import extra/tui { Style }
+import extra/tui { Run, Style }
 import ./flight { Entry }
 import ./ocean { Ocean }
 import ./plane { Miles }
@@ -21,6 +21,32 @@ pub fn in_flight(sea: Ocean, log: [Entry], belief: Miles, draft: Miles?) {
     name_landmarks(edit plot, sea)
     frame = plot.frame
   })
+}
+
+pub fn both_tracks(sea: Ocean, log: [Entry], track: [Miles]) {
+  require track.size == log.size + 1
+
+  ui.canvas((edit frame) => {
+    var plot = Plot.new(frame.columns, frame.rows, landmarks(sea) + believed_positions(log) + track)
+    background(edit plot, sea)
+    believed_track(edit plot, log)
+    for leg in 0..log.size { plot.line(track[leg], track[leg + 1], :solid, styles.truth) }
+    mark_landmarks(edit plot, sea)
+    if log.last() is some(entry) { plot.mark(entry.belief(), '◆', styles.believed) }
+    plot.mark(track[log.size], '●', styles.truth)
+    name_landmarks(edit plot, sea)
+    frame = plot.frame
+  })
+
+  legend([("⠒⠒⠒● true", styles.truth), ("⠂⠂⠂◆ believed", styles.believed)])
+}
+
+fn legend(keys: [(Str, Style)]) {
+  ui.styled_text(
+    keys.map(((text, style)) => Run { text: " {text} ", style }),
+    wraps: false,
+    align: :center,
+  )
 }
 
 fn landmarks(sea: Ocean) -> List<Miles> {

@@ -6,4 +6,5 @@ pub const strong = Style { bold: true }
 pub const faint = Style { dim: true }
 pub const warning = Style { color: :red, bold: true }
 pub const believed = Style { color: :yellow }
+pub const truth = Style { color: :cyan }
 pub const land = Style { color: :green }

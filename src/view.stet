@@ -2,6 +2,7 @@
 import extra/term_ui as ui
 import ./app { App }
 import ./cockpit
+import ./debrief
 import ./flight { Flight }
 import ./styles
 import ./wording { clock }
@@ -18,9 +19,7 @@ pub fn show(edit app: App) {
     :steering(spell) => cockpit.steering(edit app, spell)
     :reckoning(leg, lookout) => cockpit.reckoning(edit app, leg, lookout)
     :sighting(island, position) => cockpit.sighting(edit app, island, position)
-    :over(_) => ui.panel("The flight is over", height: :fill, () => {
-      ui.label("Error: {app.flight.charges().total()} nm")
-    })
+    :over(outcome) => debrief.show(edit app, outcome)
   }
 
   if ui.is_pressed(:char('q'), help: "quit") { ui.quit() }

@@ -1,0 +1,88 @@
+// The screen after a flight: both tracks, and where the error came from.
+import extra/term_ui as ui
+import extra/tui { Run }
+import ./app { App }
+import ./chart
+import ./flight { Flight, Outcome }
+import ./grading { Charges }
+import ./ocean
+import ./styles
+import ./wording { right }
+
+const bar_width = 10
+
+pub fn show(edit app: App, outcome: Outcome) {
+  ui.row(height: :fill, () => {
+    ui.column(width: :fixed(39), () => {
+      title = if outcome.has_landed { "Landfall" } else { "Down at sea" }
+      ui.panel(title, padding: (1, 0), () => summary(app.flight, outcome))
+      ui.panel("Error on each leg, in nm", height: :fill, padding: (1, 0), () => legs(edit app))
+    })
+
+    ui.panel("Chart", width: :fill, () => {
+      chart.both_tracks(app.flight.sea(), app.flight.log, outcome.track)
+    })
+  })
+
+  if ui.is_pressed(:char('r'), help: "fly it again") { app = App.new(app.flight.sea()) }
+  if ui.is_pressed(:char('n'), help: "next ocean") {
+    app = App.new(ocean.invent(app.flight.sea().number +% 1))
+  }
+}
+
+fn summary(flight: Flight, outcome: Outcome) {
+  end = outcome.track.last() else panic("a track has its start")
+  place = if outcome.has_landed { "Ashore" } else { "Worn out" }
+  ui.label("{place} {end.minus(flight.sea().estuary).length()} nm from the estuary,")
+  ui.label("{end.minus(flight.belief()).length()} nm from where you reckoned.")
+  ui.label("")
+  charges = flight.charges()
+  bars(charges)
+  ui.text(advice(charges), style: styles.faint)
+}
+
+fn bars(charges: Charges) {
+  bar("Forgotten wind", charges.wind, charges.total())
+  bar("Wrong direction", charges.direction, charges.total())
+  bar("Wrong distance", charges.distance, charges.total())
+}
+
+fn bar(name: Str, miles: Size, total: Int) {
+  filled = if miles == 0 { 0 } else { (bar_width * miles).ceil_div(total) }
+  ui.styled_text(
+    [
+      Run { text: name.pad_end(16) },
+      Run { text: "■".repeat(filled), style: styles.believed },
+      Run { text: "·".repeat(bar_width - filled), style: styles.faint },
+      Run { text: "{right(miles, 6)} nm", style: styles.strong },
+    ],
+    wraps: false,
+  )
+}
+
+fn advice(charges: Charges) -> Str {
+  if charges.total() == 0 { return "Flawless. A godwit would follow you anywhere." }
+  if charges.wind >= max(charges.direction, charges.distance) {
+    "Next time, add the drift. It points away from where the wind is from."
+  } else if charges.direction >= charges.distance {
+    "Next time, check the signs, and that sine is east, cosine north."
+  } else {
+    "Next time, halve the minutes: at 30 knots, that's the air run in miles."
+  }
+}
+
+fn legs(edit app: App) {
+  ui.label("leg  min  wind   dir  dist   miss", style: styles.faint)
+  app.selected_leg = ui.list("legs", app.flight.log.size, app.selected_leg, index => {
+    ui.label(
+      table_row("{index + 1}", app.flight.log[index].leg.minutes, app.flight.grade(index).charges)
+    )
+  })
+
+  ui.label(table_row("all", app.flight.minutes_flown(), app.flight.charges()), style: styles.strong)
+}
+
+fn table_row(name: Str, minutes: Int, charges: Charges) -> Text {
+  causes = [charges.wind, charges.direction, charges.distance].map(miles => right(miles, 6))
+  "{name.pad_start(3)}{right(minutes, 5)}{causes.join("")}{right(charges.total(), 7)}"
+}

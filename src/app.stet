@@ -10,6 +10,7 @@ pub data App {
   refusal: Refusal? = none,
   // The position in the log of the leg that's selected in the debrief.
   selected_leg: Size = 0,
+  is_studying: Bool = false,
 }
 
 pub fn App.new(take sea: Ocean) -> App { App { flight: Flight.new(sea) } }

@@ -41,6 +41,26 @@ pub fn both_tracks(sea: Ocean, log: [Entry], track: [Miles]) {
   legend([("⠒⠒⠒● true", styles.truth), ("⠂⠂⠂◆ believed", styles.believed)])
 }
 
+// Shows how the air run and the drift lead to the answer, beside the step that the student made.
+pub fn wind_triangle(entry: Entry, answer: Miles) {
+  in_still_air = entry.from.plus(entry.leg.air_run())
+  ui.canvas((edit frame) => {
+    var plot =
+      Plot.new(frame.columns, frame.rows, [entry.from, in_still_air, answer, entry.estimate])
+    plot.grid()
+    plot.line(entry.from, in_still_air, :solid, styles.plain)
+    plot.line(in_still_air, answer, :solid, styles.wind)
+    plot.line(entry.from, entry.estimate, :dotted, styles.believed)
+    plot.mark(entry.from, 'S', styles.strong)
+    plot.mark(in_still_air, '○', styles.plain)
+    plot.mark(entry.estimate, '◆', styles.believed)
+    plot.mark(answer, '●', styles.truth)
+    frame = plot.frame
+  })
+
+  legend([("○ still air", styles.plain), ("● answer", styles.truth), ("◆ yours", styles.believed)])
+}
+
 fn legend(keys: [(Str, Style)]) {
   ui.styled_text(
     keys.map(((text, style)) => Run { text: " {text} ", style }),

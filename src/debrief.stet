@@ -24,6 +24,7 @@ pub fn show(edit app: App, outcome: Outcome) {
     })
   })
 
+  if ui.is_pressed(:enter, help: "study the leg") { app.is_studying = true }
   if ui.is_pressed(:char('r'), help: "fly it again") { app = App.new(app.flight.sea()) }
   if ui.is_pressed(:char('n'), help: "next ocean") {
     app = App.new(ocean.invent(app.flight.sea().number +% 1))
@@ -41,7 +42,7 @@ fn summary(flight: Flight, outcome: Outcome) {
   ui.text(advice(charges), style: styles.faint)
 }
 
-fn bars(charges: Charges) {
+pub fn bars(charges: Charges) {
   bar("Forgotten wind", charges.wind, charges.total())
   bar("Wrong direction", charges.direction, charges.total())
   bar("Wrong distance", charges.distance, charges.total())

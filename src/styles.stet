@@ -7,4 +7,5 @@ pub const faint = Style { dim: true }
 pub const warning = Style { color: :red, bold: true }
 pub const believed = Style { color: :yellow }
 pub const truth = Style { color: :cyan }
+pub const wind = Style { color: :magenta }
 pub const land = Style { color: :green }

@@ -4,6 +4,7 @@ import ./app { App }
 import ./cockpit
 import ./debrief
 import ./flight { Flight }
+import ./study
 import ./styles
 import ./wording { clock }
 
@@ -19,6 +20,7 @@ pub fn show(edit app: App) {
     :steering(spell) => cockpit.steering(edit app, spell)
     :reckoning(leg, lookout) => cockpit.reckoning(edit app, leg, lookout)
     :sighting(island, position) => cockpit.sighting(edit app, island, position)
+    :over(_) if app.is_studying => study.show(edit app)
     :over(outcome) => debrief.show(edit app, outcome)
   }
 

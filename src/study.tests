@@ -1,0 +1,36 @@
+import ./player { keys_to_landfall, screen_after }
+
+const up = "\x1b[A"
+const down = "\x1b[B"
+
+test "a leg is worked through from where it was believed to begin" {
+  screen = screen_after(keys_to_landfall + "\r")
+  expect screen.contains("Leg 1 of 4") and screen.contains("left out the wind")
+  expect screen.contains("You began at             100    100")
+  expect screen.contains("Air run 000°    60 nm      0    +60")
+  expect screen.contains("Drift   090°    20 nm    +20      0")
+  expect screen.contains("Answer                   120    160")
+  expect screen.contains("You typed                100    160")
+  expect screen.contains("Miss            20 nm    -20      0")
+
+  next = screen_after(keys_to_landfall + "\r" + down)
+  expect next.contains("Answer                   100    205") and next.contains("Exactly right.")
+}
+
+test "each kind of slip is explained" {
+  keys = "0\r80\r160\r" + "0\r125\r160\rk" + "0\r0\r0\r" + "0\r0\r0\r" + "\r"
+  expect screen_after(keys).contains("reversed the wind")
+  expect screen_after(keys + down).contains("The bird made good 000°, 45 nm.")
+  expect screen_after(keys + down).contains("Your reckoning was 090°, 45 nm.")
+}
+
+test "the arrows stop at the first leg and the last" {
+  expect screen_after(keys_to_landfall + "\r" + up).contains("Leg 1 of 4")
+  expect screen_after(keys_to_landfall + down + "\r").contains("Leg 2 of 4")
+  expect screen_after(keys_to_landfall + "\r" + down.repeat(9) + up).contains("Leg 3 of 4")
+}
+
+test "Enter or Esc goes back to the whole flight" {
+  expect screen_after(keys_to_landfall + "\r" + each("\r", "\x1b"))
+    == screen_after(keys_to_landfall)
+}

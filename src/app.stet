@@ -3,6 +3,8 @@ import ./flight { Flight }
 import ./form { Form, Refusal }
 import ./ocean { Ocean }
 
+pub type Dialog = help | confirm_quit
+
 pub data App {
   flight: Flight,
   form: Form = Form.for_heading(),
@@ -11,6 +13,7 @@ pub data App {
   // The position in the log of the leg that's selected in the debrief.
   selected_leg: Size = 0,
   is_studying: Bool = false,
+  dialog: Dialog? = none,
 }
 
 pub fn App.new(take sea: Ocean) -> App { App { flight: Flight.new(sea) } }

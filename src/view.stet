@@ -1,9 +1,11 @@
 // Chooses the screen for the flight's stage, and has the keys that work on all of them.
 import extra/term_ui as ui
+import extra/tui
 import ./app { App }
 import ./cockpit
 import ./debrief
 import ./flight { Flight }
+import ./help
 import ./study
 import ./styles
 import ./wording { clock }
@@ -24,8 +26,41 @@ pub fn show(edit app: App) {
     :over(outcome) => debrief.show(edit app, outcome)
   }
 
-  if ui.is_pressed(:char('q'), help: "quit") { ui.quit() }
+  if ui.is_pressed(:char('?'), help: "how to reckon") { app.dialog = :help }
+  if ui.is_pressed(:char('q'), help: "quit") { ask_to_quit(edit app) }
   ui.key_help()
+  match app.dialog {
+    some(:help) => help_dialog(edit app)
+    some(:confirm_quit) => quit_dialog(edit app)
+    none => {}
+  }
+}
+
+// Q is next to the digits, and a flight can't be resumed.
+fn ask_to_quit(edit app: App) {
+  if app.flight.minutes_flown() == 0 or app.flight.stage() is :over(_) {
+    ui.quit()
+  } else {
+    app.dialog = :confirm_quit
+  }
+}
+
+fn quit_dialog(edit app: App) {
+  ui.dialog("quit", "Abandon this flight?", () => {
+    if ui.is_pressed(:char('y'), help: "quit") { ui.quit() }
+    if ui.is_pressed(:char('n'), help: "fly on") or ui.is_pressed(:escape) { app.dialog = none }
+    ui.key_help()
+  })
+}
+
+fn help_dialog(edit app: App) {
+  ui.dialog("help", "How to reckon", width: :fixed(74), () => {
+    help.show()
+    if ui.is_pressed(:escape, help: "close") { app.dialog = none }
+    for key in [tui.Key.enter, :char('?'), :char('q')] {
+      if ui.is_pressed(key) { app.dialog = none }
+    }
+  })
 }
 
 fn title_bar(flight: Flight) {

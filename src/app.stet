@@ -38,3 +38,8 @@ pub fn App.enter(edit self) {
     :unfinished => {}
   }
 }
+
+pub fn App.retype_estimate(edit self) {
+  @flight.retract_estimate()
+  @form = Form.for_estimate()
+}

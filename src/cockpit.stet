@@ -37,6 +37,9 @@ pub fn steering(edit app: App, spell: Spell) {
   })
 
   form_keys(edit app, "fly")
+  if app.flight.can_retract() and ui.is_pressed(:char('u'), help: "retype last estimate") {
+    app.retype_estimate()
+  }
 }
 
 pub fn reckoning(edit app: App, leg: Leg, lookout: Lookout) {

@@ -1,4 +1,4 @@
-import ./player { keys_to_sighting, screen_after }
+import ./player { keys_to_landfall, keys_to_sighting, screen_after }
 
 test "a leg begins with its wind, its minutes and where it's believed to begin" {
   screen = screen_after("")
@@ -33,4 +33,16 @@ test "a fix can be taken or left" {
   expect taken.contains("Leg begins   120 E  205 N")
   expect taken.contains("fix from island   120   205")
   expect screen_after(keys_to_sighting + "k").contains("Leg begins   100 E  205 N")
+}
+
+test "a mistyped estimate can be typed again, until the next heading is flown" {
+  expect screen_after("0\r1200\r160\ru") == screen_after("0\r")
+  expect screen_after("0\r1200\r160\r45u120\r160\r") == screen_after("0\r120\r160\r")
+  expect screen_after("0\r1200\r160\r0\ru") == screen_after("0\r1200\r160\r0\r")
+  expect screen_after("u") == screen_after("")
+}
+
+test "an estimate stands once the truth has been shown" {
+  keys = each(keys_to_sighting, keys_to_sighting + "k", keys_to_sighting + "\r", keys_to_landfall)
+  expect screen_after(keys + "u") == screen_after(keys)
 }

@@ -150,3 +150,19 @@ pub fn Flight.ignore_sighting(edit self) {
 
   @may_take_fix = false
 }
+
+// A slip of the finger would otherwise throw off the rest of the flight. But after a sighting the
+// student knows the answer, so that estimate stands.
+pub fn Flight.can_retract(self) -> Bool {
+  not @log.is_empty() and @stage() is :steering(_) and @bird.island_in_sight() is none
+}
+
+// Takes back the last estimate, so that it can be typed again. The leg isn't flown again.
+pub fn Flight.retract_estimate(edit self) {
+  require @can_retract()
+
+  claim @bird == old @bird and @log == (old @log)[..(old @log).size - 1]
+
+  _ = @log.pop()
+  @may_take_fix = false
+}

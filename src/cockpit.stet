@@ -33,13 +33,25 @@ pub fn steering(edit app: App, spell: Spell) {
     field(app.form, :heading)
     ui.label("")
     ui.label("")
-    prompt(app, "Steer for the estuary, and allow for the wind.")
+    prompt(app, steering_hint(app.flight))
   })
 
   form_keys(edit app, "fly")
   if app.flight.can_retract() and ui.is_pressed(:char('u'), help: "retype last estimate") {
     app.retype_estimate()
   }
+}
+
+// A student who has reckoned their way ashore would otherwise turn back for the estuary, and
+// circle at sea until the bird tires.
+fn steering_hint(flight: Flight) -> Text {
+  sea = flight.sea()
+  if sea.is_land(flight.belief()) {
+    inland = sea.estuary.minus(sea.start).bearing() else panic("the route has a length")
+    return "No land yet, whatever you reckon. The coast lies toward {wording.degrees(inland)}."
+  }
+
+  "Steer for the estuary, and allow for the wind."
 }
 
 pub fn reckoning(edit app: App, leg: Leg, lookout: Lookout) {

@@ -46,3 +46,8 @@ test "an estimate stands once the truth has been shown" {
   keys = each(keys_to_sighting, keys_to_sighting + "k", keys_to_sighting + "\r", keys_to_landfall)
   expect screen_after(keys + "u") == screen_after(keys)
 }
+
+test "a student who reckons that they're ashore is told to press on" {
+  expect screen_after("0\r120\r310\r").contains("The coast lies toward 006°.")
+  expect screen_after("0\r120\r290\r").contains("Steer for the estuary")
+}

@@ -47,3 +47,39 @@ test "no keys break the screen, at any stage or size" (
     expect (player.app.form.focus is :heading) == (player.app.flight.stage() is not :reckoning(..))
   }
 }
+
+// Returns the number that follows `label` on the screen, after skipping that many others.
+fn number_after(screen: Str, label: Str, skip: Int = 0) -> F64 {
+  (_, some(rest)) = screen.cut_text(label) else panic("{label} isn't on the screen")
+  rest.replace("°,", " ").words().filter_map(word => word.to_float())[skip]
+}
+
+// Works the leg as a student with a calculator would, from nothing but the screen.
+fn calculated_estimate(screen: Str, heading: F64) -> Text {
+  hours = number_after(screen, "Time") / 60.0
+  air = number_after(screen, "Airspeed") * hours
+  drift = number_after(screen, "Wind", skip: 1) * hours
+  (toward, from) = (heading.to_radians(), number_after(screen, "Wind").to_radians())
+  east = number_after(screen, "Leg begins") + air * toward.sin() - drift * from.sin()
+  north = number_after(screen, "Leg begins", skip: 1) + air * toward.cos() - drift * from.cos()
+  "{east.round()}\r{north.round()}\r"
+}
+
+test "a student with a calculator is never more than a mile out on a leg" {
+  var player = Player.new(ocean.invent(u32(each(0..20))))
+  var screen = player.press("")
+  heading = number_after(screen, "from there")
+  while not screen.contains("study the leg") {
+    screen = player.press(calculated_estimate(player.press("{heading}\r"), heading))
+    if screen.contains("take the fix") { screen = player.press("\r") }
+  }
+
+  flight = player.app.flight
+  for index in 0..flight.log.size { expect flight.grade(index).charges.total() <= 1 }
+}
+
+test "the wildest estimates can be logged, charted and studied" {
+  corners = "0\r9999\r9999\r" + "0\r-9999\r-9999\rk" + "0\r9999\r9999\r" + "0\r-9999\r-9999\r"
+  expect screen_after(corners).contains("all  400     0")
+  expect screen_after(corners + "\x1b[B\r").contains("28313 nm -19998 -20043")
+}

@@ -73,7 +73,7 @@ fn advice(charges: Charges) -> Str {
 }
 
 fn legs(edit app: App) {
-  ui.label("leg  min  wind   dir  dist   miss", style: styles.faint)
+  ui.label("leg  min wind   dir   dist   miss", style: styles.faint)
   app.selected_leg = ui.list("legs", app.flight.log.size, app.selected_leg, index => {
     ui.label(
       table_row("{index + 1}", app.flight.log[index].leg.minutes, app.flight.grade(index).charges)
@@ -84,6 +84,6 @@ fn legs(edit app: App) {
 }
 
 fn table_row(name: Str, minutes: Int, charges: Charges) -> Text {
-  causes = [charges.wind, charges.direction, charges.distance].map(miles => right(miles, 6))
-  "{name.pad_start(3)}{right(minutes, 5)}{causes.join("")}{right(charges.total(), 7)}"
+  causes = "{right(charges.wind, 4)} {right(charges.direction, 5)} {right(charges.distance, 6)}"
+  "{name.pad_start(3)} {right(minutes, 4)} {causes} {right(charges.total(), 6)}"
 }

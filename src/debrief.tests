@@ -11,11 +11,11 @@ test "at landfall both tracks are shown, with the error divided" {
 
 test "the table's rows add up to its last" {
   screen = screen_after("0\r100\r160\r" + "0\r145\r160\rk" + "0\r145\r245\r" + "0\r145\r265\r")
-  expect screen.contains("  1  120    20     0     0     20")
-  expect screen.contains("  2   90     0    64     0     64")
-  expect screen.contains("  3  150     0     0    10     10")
-  expect screen.contains("  4   40     0     0     0      0")
-  expect screen.contains("all  400    20    64    10     94")
+  expect screen.contains("  1  120   20     0      0     20")
+  expect screen.contains("  2   90    0    64      0     64")
+  expect screen.contains("  3  150    0     0     10     10")
+  expect screen.contains("  4   40    0     0      0      0")
+  expect screen.contains("all  400   20    64     10     94")
   expect screen.contains("43 nm from where you reckoned") and screen.contains("check the signs")
 }
 

@@ -80,6 +80,6 @@ test "a student with a calculator is never more than a mile out on a leg" {
 
 test "the wildest estimates can be logged, charted and studied" {
   corners = "0\r9999\r9999\r" + "0\r-9999\r-9999\rk" + "0\r9999\r9999\r" + "0\r-9999\r-9999\r"
-  expect screen_after(corners).contains("all  400     0")
+  expect screen_after(corners).contains("all  400    0 ")
   expect screen_after(corners + "\x1b[B\r").contains("28313 nm -19998 -20043")
 }

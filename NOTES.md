@@ -15,3 +15,25 @@
    costs nothing.
 5. The true track stays hidden until the flight is over, except at an island that's really in sight.
 6. Every flight ends, and every ocean can be crossed by someone who reckons well.
+
+## Other rules
+- The ocean is a flat grid. A leg's air run and its drift are each rounded to whole miles east and
+  north, so a calculator's answer can be a mile out.
+- The ocean sets each leg's minutes. The bird looks around every 10 minutes, and a leg ends early at
+  land, or when an island comes within 15 miles.
+- Any part of the mainland is landfall. An island isn't, and the bird flies on.
+- The estimate comes before the fix, and is graded as it was typed. A fix refunds no earlier charge.
+- No grade is shown during the flight, since it would give the true track away.
+- An estimate can be retyped until the next heading is flown, but not at an island or at the end.
+- A student who notices an old slip and jumps back to the right position is charged for that jump,
+  since every leg is graded from the position that was logged before it.
+- An estimate is whole miles, from -9999 to 9999 each way. A digit that doesn't fit is ignored.
+- The cause of an error is inferred from the estimate alone, so a slip that happens to look like
+  another is taken for it.
+- Wind that's left out or reversed is forgotten wind. It's blamed only if that explains at least half
+  of the miss, and is charged the miles that getting it right would have saved.
+- The rest of a miss is shared between distance and direction by the law of cosines. The right length
+  on the wrong bearing is all direction, and the wrong length on the right bearing is all distance.
+- A flight's total is the sum of its legs' misses. The final gap can be smaller, since misses cancel.
+- If the reckoning is ashore and the bird isn't, the student is told which way the coast lies.
+- Nothing is saved, so `q` asks before it abandons a flight.

@@ -32,6 +32,8 @@ fn main() {
   terminal.add("90\r".bytes)
   wait_for(terminal, edit screen, "reckon you are?")
   terminal.add("q".bytes)
+  wait_for(terminal, edit screen, "Abandon this flight?")
+  terminal.add("y".bytes)
 
   // Read to the end, since it can't end while the terminal's buffer is full.
   while tasks.limit_waits(10s, () => terminal.next()) is not none {}

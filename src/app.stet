@@ -28,10 +28,12 @@ pub fn App.enter(edit self) {
 
   match answer {
     :heading(heading) => {
+      // allow(slow-guard): the stage is checked once for a key
       @flight.steer(heading)
       @form = Form.for_estimate()
     }
     :estimate(position) => {
+      // allow(slow-guard): the stage is checked once for a key
       @flight.log_estimate(position)
       @form = Form.for_heading()
     }
@@ -40,6 +42,7 @@ pub fn App.enter(edit self) {
 }
 
 pub fn App.retype_estimate(edit self) {
+  // allow(slow-guard): the stage is checked once for a key
   @flight.retract_estimate()
   @form = Form.for_estimate()
 }

@@ -89,6 +89,7 @@ pub fn sighting(edit app: App, island: Island, position: Miles) {
     ui.text("Take the fix, and the next leg\nis graded from there.")
   })
 
+  // allow(slow-guard): the stage is checked once for a key
   if ui.is_pressed(:enter, help: "take the fix") { app.flight.take_fix() }
   if ui.is_pressed(:char('k'), help: "keep my reckoning") { app.flight.ignore_sighting() }
 }

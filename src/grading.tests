@@ -79,3 +79,22 @@ test "however wild an estimate is, its charges add up to the miss" (
   found = grade(leg, at(0, 0), at(east, north))
   expect found.charges.total() == at(east, north).minus(leg.ground_run()).length()
 }
+
+// Returns the charges for wind, direction and distance on ocean 12's first leg, flown on 090. The
+// answer is (283, 500).
+fn charged_on_ocean_12(east: Int, north: Int) -> (Int, Int, Int) {
+  sea = ocean.invent(12)
+  leg = Leg { heading: 90, wind: sea.weather[0].wind, minutes: sea.weather[0].minutes }
+  charges = grade(leg, sea.start, at(east, north)).charges
+  (charges.wind, charges.direction, charges.distance)
+}
+
+test charged_on_ocean_12 {
+  283, 500 => (0, 0, 0)
+  283, 501 => (0, 1, 0)
+  284, 500 => (0, 0, 1)
+  284, 501 => (0, 0, 1)   // Distance's share is 0.503.
+  282, 501 => (0, 1, 0)   // It's 0.497.
+  284, 502 => (0, 2, 0)   // It's 0.41.
+  259, 501 => (23, 1, 0)  // The wind was left out.
+}

@@ -43,6 +43,9 @@ pub fn grade(leg: Leg, from: Miles, estimate: Miles) -> Grade {
   // Nobody is blamed for forgetting a wind that didn't move the bird.
   claim if leg.drift() == plane.nowhere { result.charges.wind == 0 }
 
+  // Distance gets its share of what the wind leaves, to the nearest mile.
+  claim is_fair_split(result.charges, estimate.minus(from), run_with(leg, result.wind_use))
+
   answer = from.plus(leg.ground_run())
   error = estimate.minus(answer)
   reckoned = estimate.minus(from)
@@ -54,6 +57,25 @@ pub fn grade(leg: Leg, from: Miles, estimate: Miles) -> Grade {
   distance = distance_share(rest, reckoned, intended)
   charges = Charges { wind: error.length() - rest, direction: rest - distance, distance }
   Grade { answer, error, wind_use, charges }
+}
+
+// Distance's exact share is at least half a mile below its charge, and less than half a mile above.
+spec fn is_fair_split(charges: Charges, reckoned: Miles, intended: Miles) -> Bool {
+  rest = charges.direction + charges.distance
+  if reckoned == intended { return rest == 0 }
+  share_reaches(2 * charges.distance - 1, rest, reckoned, intended)
+    and not share_reaches(2 * charges.distance + 1, rest, reckoned, intended)
+}
+
+// Says whether miles × (a - b)² / g² is at least `halves` / 2, for steps of lengths a and b whose
+// ends are g apart. That's 2 × miles × (a² + b²) - halves × g² >= 4 × miles × ab, and squaring both
+// sides leaves no root to round.
+spec fn share_reaches(halves: Int, miles: Int, reckoned: Miles, intended: Miles) -> Bool {
+  a_squared = reckoned.east * reckoned.east + reckoned.north * reckoned.north
+  b_squared = intended.east * intended.east + intended.north * intended.north
+  (east, north) = (reckoned.east - intended.east, reckoned.north - intended.north)
+  left = 2 * miles * (a_squared + b_squared) - halves * (east * east + north * north)
+  left >= 0 and left * left >= 16 * miles * miles * a_squared * b_squared
 }
 
 fn run_with(leg: Leg, wind_use: WindUse) -> Miles {

@@ -58,17 +58,41 @@ test "a grade is the same wherever the leg was believed to begin" (
     == grade(leg, at(0, 0), at(east, north)).charges
 }
 
-test "in still air, the shares agree with a protractor and a ruler" (
-  heading: plane.Bearing,
+// Measures the leg with a ruler. The margin beyond half a mile is only for the floats' rounding.
+fn is_shared_to_the_mile(leg: Leg, reckoned: Miles) -> Bool {
+  found = grade(leg, at(0, 0), reckoned)
+  (air, drift, drifts) = (leg.air_run(), leg.drift(), found.wind_use.drifts)
+  (east, north) = (F64(air.east + drifts * drift.east), F64(air.north + drifts * drift.north))
+  stretch = F64(reckoned.east).hypot(F64(reckoned.north)) - east.hypot(north)
+  gap = (F64(reckoned.east) - east).hypot(F64(reckoned.north) - north)
+  share = if gap == 0.0 { 0.0 } else { gap.round() * stretch * stretch / (gap * gap) }
+  F64(found.charges.distance).is_near(share, 0.500_000_001)
+    and F64(found.charges.direction).is_near(gap.round() - share, 0.500_000_001)
+}
+
+test "on any leg, every small miss is shared to the nearest mile" (leg: Leg) {
+  for run in [leg.ground_run(), leg.air_run(), leg.air_run().minus(leg.drift())] {
+    for east in -4..=4 {
+      for north in -4..=4 { expect is_shared_to_the_mile(leg, run.plus(at(east, north))) }
+    }
+  }
+}
+
+test "on any leg, a miss of any size is shared to the nearest mile" (
+  leg: Leg,
   east: i16,
   north: i16,
 ) {
-  leg = Leg { heading, wind: calm, minutes: 240 }
-  run = leg.air_run()
-  stretch = F64(east).hypot(F64(north)) - F64(run.east).hypot(F64(run.north))
-  miss = F64(east - run.east).hypot(F64(north - run.north))
-  charges = grade(leg, at(0, 0), at(east, north)).charges
-  expect miss == 0.0 or F64(charges.distance).is_near(stretch * stretch / miss, 1.5)
+  expect is_shared_to_the_mile(leg, at(east, north))
+}
+
+test "an exact half goes to distance" {
+  // Lengths 17 and 15 end 8 apart, so the share is 8 × 2² / 8².
+  short_leg = Leg { heading: 0, wind: calm, minutes: 30 }
+  expect grade(short_leg, at(0, 0), at(8, 15)).charges == Charges { direction: 7, distance: 1 }
+
+  // Neither length is whole here, and the share is 71.5.
+  expect graded(100 - 108, 100 + 124).charges == Charges { direction: 71, distance: 72 }
 }
 
 test "however wild an estimate is, its charges add up to the miss" (

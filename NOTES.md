@@ -11,8 +11,8 @@
    estimate or correction moves it.
 2. I'm never charged twice for one error. Each leg is graded from where I believed it began.
 3. The minutes of my legs add up exactly to the time flown, and no minute is lost or made up.
-4. Forgotten wind, wrong direction and wrong distance add up exactly to my miss, and a right answer
-   costs nothing.
+4. Forgotten wind, wrong direction and wrong distance add up exactly to my miss, each is right to
+   the nearest mile, and a right answer costs nothing.
 5. The true track stays hidden until the flight is over, except at an island that's really in sight.
 6. Every flight ends, and every ocean can be crossed by someone who reckons well.
 
@@ -32,8 +32,10 @@
   another is taken for it.
 - Wind that's left out or reversed is forgotten wind. It's blamed only if that explains at least half
   of the miss, and is charged the miles that getting it right would have saved.
-- The rest of a miss is shared between distance and direction by the law of cosines. The right length
-  on the wrong bearing is all direction, and the wrong length on the right bearing is all distance.
+- The rest of a miss is shared between distance and direction by the law of cosines. If the student's
+  run has length a, the run it's compared with has length b, and their ends are g apart, none of
+  these rounded, distance gets the rest times (a − b)² / g², to the nearest mile. An exact half goes
+  to distance, and direction gets what's left.
 - A flight's total is the sum of its legs' misses. The final gap can be smaller, since misses cancel.
 - If the reckoning is ashore and the bird isn't, the student is told which way the coast lies.
 - Nothing is saved, so `q` asks before it abandons a flight.

@@ -32,14 +32,16 @@ The bird flies at 30 knots, and a wind is named for where it blows from. So 120 
 - The legs' minutes are exactly the time flown. With the time left, they're exactly the time that
   you started with, and every leg uses some up.
 - On each leg the three causes add up exactly to the miss, which is zero only for the right answer.
+- What's left of a leg's miss after the wind's charge is shared between distance and direction by
+  the law of cosines, to the nearest mile.
 - The flight gives out its track only once it has ended and your last estimate is in. Before that it
   gives the bird's position only within sight of an island, and a fix is the true position.
 
 ## What's only tested
 - The trigonometry and rounding that turn a leg into miles, and the minute at which land or an
   island cuts a leg short.
-- Which cause gets the blame, and the totals for a whole flight. That no cause is negative is also
-  checked on every call.
+- Whether the wind is blamed and for how much, and the totals for a whole flight. That no cause is
+  negative is also checked on every call.
 - That an ocean can be crossed, which is tried on a thousand of them.
 - The keys and all that's drawn, including that the screen gives nothing away over open sea.
 

@@ -98,9 +98,44 @@ fn guess_wind_use(leg: Leg, reckoned: Miles) -> WindUse {
 // For lengths a and b, the law of cosines splits the square of their gap into (a - b)², which comes
 // from the lengths alone, and 2ab(1 - cos angle). The miles are shared in that proportion.
 fn distance_share(miles: Int, reckoned: Miles, intended: Miles) -> Int {
+  claim if reckoned != intended {
+    share_reaches(2 * result - 1, miles, reckoned, intended)
+      and not share_reaches(2 * result + 1, miles, reckoned, intended)
+  }
+
   gap_squared = reckoned.minus(intended).squared()
   if gap_squared == 0 { return 0 }
-  both_lengths = (reckoned.squared() * intended.squared()).isqrt()
-  stretch_squared = reckoned.squared() + intended.squared() - 2 * both_lengths
-  (2 * miles * stretch_squared + gap_squared) / (2 * gap_squared)
+
+  // Only 4 × miles × ab isn't whole. It's scaled before its root is taken, and rounding that up
+  // can't change a quotient that's rounded down.
+  (a_squared, b_squared) = (reckoned.squared(), intended.squared())
+  both_lengths = root_rounded_up(i128(16) * miles * miles * a_squared * b_squared)
+  scaled_stretch = 2 * miles * (a_squared + b_squared) - both_lengths
+  share = (scaled_stretch + gap_squared).floor_div(2 * gap_squared)
+  spec whole = 2 * miles * (a_squared + b_squared)
+  prove whole - (2 * share - 1) * gap_squared >= both_lengths
+  prove whole - (2 * share + 1) * gap_squared < both_lengths
+  proof squares_keep_order(both_lengths, whole - (2 * share - 1) * gap_squared)
+  proof squares_keep_order(whole - (2 * share + 1) * gap_squared, both_lengths - 1)
+  share
+}
+
+// A wild estimate's square is too large for `Int.isqrt`.
+fn root_rounded_up(square: i128) -> Int {
+  require square <= i128(Int.max_value()) * Int.max_value()
+
+  claim result >= 0 and result * result >= square
+  claim result == 0 or (result - 1) * (result - 1) < square
+
+  var low = 0, high = Int.max_value()
+  while low < high {
+    middle = low + (high - low) / 2
+    if i128(middle) * middle < square { low = middle + 1 } else { high = middle }
+  }
+
+  low
+}
+
+proof fn squares_keep_order(smaller: Int, larger: Int) {
+  claim if 0 <= smaller <= larger { smaller * smaller <= larger * larger }
 }

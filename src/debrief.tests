@@ -1,4 +1,5 @@
-import ./player { keys_to_landfall, screen_after }
+import ./player { Player, keys_to_landfall, screen_after }
+import ./samples { at }
 
 test "at landfall both tracks are shown, with the error divided" {
   screen = screen_after(keys_to_landfall)
@@ -35,4 +36,37 @@ test "a bird that never finds land is debriefed too" {
 test "the same ocean can be flown again, or the next one" {
   expect screen_after(keys_to_landfall + "r") == screen_after("")
   expect screen_after(keys_to_landfall + "n").contains("ocean 8")
+}
+
+// Crosses ocean 12 on 090 and then 110, and returns the debrief. The first leg's answer is
+// (283, 500), and each later leg is answered exactly but for `slip` miles east.
+fn debrief_of_ocean_12(east: Int, north: Int, slip: Int = 0) -> Text {
+  var keys = "90\r{east}\r{north}\r", belief = at(east, north)
+  for step in [at(137, -83), at(145, -35), at(136, -33)] {
+    belief = belief.plus(step).plus(at(slip, 0))
+    keys.add("110\r{belief.east}\r{belief.north}\r")
+  }
+
+  var player = Player.new(ocean.invent(12))
+  player.press(keys)
+}
+
+test "a miss of one mile is within rounding, and gets no advice" {
+  screen = debrief_of_ocean_12(each(282, 283, 284), 501)
+  expect screen.contains("Within rounding on every leg.") and not screen.contains("Next time")
+}
+
+test "a mile on every leg is within rounding, and is still listed and totalled" {
+  screen = debrief_of_ocean_12(284, 500, slip: 1)
+  expect screen.contains("Within rounding on every leg.") and not screen.contains("Next time")
+  expect screen.count("    0     0      1      1") == 4
+  expect screen.contains("    0     0      4      4")
+  expect screen.contains("Wrong distance  ■■■■■■■■■■     4 nm")
+}
+
+test "no miss is flawless, and one of two miles or more gets advice" {
+  expect debrief_of_ocean_12(283, 500).contains("Flawless")
+  expect debrief_of_ocean_12(284, 502).contains("Next time, check the signs")
+  expect debrief_of_ocean_12(259, 501).contains("Next time, add the drift")
+  expect debrief_of_ocean_12(285, 500).contains("Next time, halve the minutes")
 }

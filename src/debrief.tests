@@ -1,5 +1,6 @@
 import ./player { Player, keys_to_landfall, screen_after }
 import ./samples { at }
+import ./plane
 
 test "at landfall both tracks are shown, with the error divided" {
   screen = screen_after(keys_to_landfall)
@@ -69,4 +70,33 @@ test "no miss is flawless, and one of two miles or more gets advice" {
   expect debrief_of_ocean_12(284, 502).contains("Next time, check the signs")
   expect debrief_of_ocean_12(259, 501).contains("Next time, add the drift")
   expect debrief_of_ocean_12(285, 500).contains("Next time, halve the minutes")
+}
+
+// A mile each way is a miss of 1 nm, and two miles either way is 2 nm or more.
+type Slip = Int where -2 <= it <= 2
+type Slips = List<(Slip, Slip)> where it.size <= 4
+
+test "on any flight, the worst leg decides whether there's advice" (
+  number: u32,
+  heading: plane.Bearing,
+  slips: Slips,
+) {
+  // Few drawn flights would keep within a mile by themselves.
+  limit = each(1, 2)
+  var player = Player.new(ocean.invent(number)), worst = 0
+  edit flight = player.app.flight
+  while flight.stage() is not :over(_) {
+    flight.ignore_sighting()
+    flight.steer(heading)
+    :reckoning(leg, _) = flight.stage() else panic("an estimate follows a heading")
+    slip = slips.get(flight.log.size) else (0, 0)
+    (east, north) = (slip.0.clamp(-limit, limit), slip.1.clamp(-limit, limit))
+    flight.log_estimate(flight.belief().plus(leg.ground_run()).plus(at(east, north)))
+    worst = max(worst, max(east.abs(), north.abs()))
+  }
+
+  screen = player.press("")
+  expect screen.contains("Flawless") == (worst == 0)
+  expect screen.contains("Within rounding on every leg.") == (worst == 1)
+  expect screen.contains("Next time") == (worst == 2)
 }

@@ -65,8 +65,8 @@ fn calculated_estimate(screen: Str, heading: F64) -> Text {
   "{east.round()}\r{north.round()}\r"
 }
 
-test "a student with a calculator is never more than a mile out on a leg" {
-  var player = Player.new(ocean.invent(u32(each(0..20))))
+test "a student with a calculator is never more than a mile out on a leg, or told off" {
+  var player = Player.new(ocean.invent(u32(each(0..100))))
   var screen = player.press("")
   heading = number_after(screen, "from there")
   while not screen.contains("study the leg") {
@@ -76,6 +76,8 @@ test "a student with a calculator is never more than a mile out on a leg" {
 
   flight = player.app.flight
   for index in 0..flight.log.size { expect flight.grade(index).charges.total() <= 1 }
+  expect screen.contains("Within rounding on every leg.") or screen.contains("Flawless")
+  expect not screen.contains("Next time")
 }
 
 test "the wildest estimates can be logged, charted and studied" {

@@ -37,5 +37,8 @@
   these rounded, distance gets the rest times (a − b)² / g², to the nearest mile. An exact half goes
   to distance, and direction gets what's left.
 - A flight's total is the sum of its legs' misses. The final gap can be smaller, since misses cancel.
+- A flight with no miss is "Flawless". If its worst leg misses by exactly 1 nm, the debrief says
+  "Within rounding on every leg.", whatever the total, and still lists and totals the miles. If any
+  leg misses by 2 nm or more, it gives advice on the cause with the largest total.
 - If the reckoning is ashore and the bird isn't, the student is told which way the coast lies.
 - Nothing is saved, so `q` asks before it abandons a flight.

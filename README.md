@@ -42,6 +42,7 @@ The bird flies at 30 knots, and a wind is named for where it blows from. So 120 
   island cuts a leg short.
 - Whether the wind is blamed and for how much, and the totals for a whole flight. That no cause is
   negative is also checked on every call.
+- The debrief's advice, and that exact work gets none, which is tried on a hundred oceans.
 - That an ocean can be crossed, which is tried on a thousand of them.
 - The keys and all that's drawn, including that the screen gives nothing away over open sea.
 

@@ -11,6 +11,9 @@ import ./wording { right }
 
 const bar_width = 10
 
+// The air run and the drift are each rounded, so exact work can miss a leg's answer by this much.
+const rounding_miles = 1
+
 pub fn show(edit app: App, outcome: Outcome) {
   ui.row(height: :fill, () => {
     ui.column(width: :fixed(39), () => {
@@ -39,7 +42,7 @@ fn summary(flight: Flight, outcome: Outcome) {
   ui.label("")
   charges = flight.charges()
   bars(charges)
-  ui.text(advice(charges), style: styles.faint)
+  ui.text(advice(charges, flight.worst_miss()), style: styles.faint)
 }
 
 pub fn bars(charges: Charges) {
@@ -61,8 +64,9 @@ fn bar(name: Str, miles: Size, total: Int) {
   )
 }
 
-fn advice(charges: Charges) -> Str {
+fn advice(charges: Charges, worst_miss: Int) -> Str {
   if charges.total() == 0 { return "Flawless. A godwit would follow you anywhere." }
+  if worst_miss <= rounding_miles { return "Within rounding on every leg." }
   if charges.wind >= max(charges.direction, charges.distance) {
     "Next time, add the drift. It points away from where the wind is from."
   } else if charges.direction >= charges.distance {

@@ -75,6 +75,13 @@ pub fn Flight.charges(self) -> Charges {
   sum
 }
 
+// The largest miss on any one leg, in miles.
+pub fn Flight.worst_miss(self) -> Int {
+  var worst = 0
+  for index in 0..@log.size { worst = max(worst, @grade(index).charges.total()) }
+  worst
+}
+
 pub fn Flight.stage(self) -> Stage {
   // The track is shown exactly when the flight has ended and every estimate is in.
   claim (result is :over(_))

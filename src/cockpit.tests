@@ -1,4 +1,4 @@
-import ./player { keys_to_landfall, keys_to_sighting, screen_after }
+import ./player { Player, keys_to_landfall, keys_to_sighting, screen_after }
 
 test "a leg begins with its wind, its minutes and where it's believed to begin" {
   screen = screen_after("")
@@ -50,4 +50,24 @@ test "an estimate stands once the truth has been shown" {
 test "a student who reckons that they're ashore is told to press on" {
   expect screen_after("0\r120\r310\r").contains("The coast lies toward 006°.")
   expect screen_after("0\r120\r290\r").contains("Steer for the estuary")
+}
+
+test "a heading with a decimal point isn't flown until it's mended" {
+  var player = Player.new(ocean.invent(12))
+  screen = player.press("22.5\r")
+  expect screen.contains("Heading      22.5_") and screen.contains("Type a whole number.")
+  expect screen.contains("flown 0h00")
+  expect player.press("\x7f\x7f\r").contains("Heading      022°")
+}
+
+test "an estimate with a decimal point isn't logged" {
+  var player = Player.new(ocean.invent(12))
+  screen = player.press("111\r275.4\t457\r")
+  expect screen.contains("Type a whole number.") and player.app.flight.log.is_empty()
+  expect screen.contains("East         275.4 ") and screen.contains("North        457_")
+}
+
+test "a field holds one point at most" {
+  expect screen_after("2..2.5.").contains("Heading      2.25_")
+  expect screen_after("0\r1.\t2.").contains("North        2._")
 }

@@ -1,4 +1,5 @@
 import ./player { Player, keys_to_landfall, keys_to_sighting, screen_after }
+import ./samples
 
 test "a leg begins with its wind, its minutes and where it's believed to begin" {
   screen = screen_after("")
@@ -70,4 +71,43 @@ test "an estimate with a decimal point isn't logged" {
 test "a field holds one point at most" {
   expect screen_after("2..2.5.").contains("Heading      2.25_")
   expect screen_after("0\r1.\t2.").contains("North        2._")
+}
+
+// These run past the end of every field.
+type Digit = u8 where it <= 9
+type Digits = List<Digit> where it.size <= 5
+
+fn typed(digits: [Digit]) -> Text { digits.map(digit => "{digit}").join("") }
+
+test "no number with a point is flown or logged, and erasing the point leaves its whole part" (
+  is_negative: Bool,
+  whole: Digits,
+  fraction: Digits,
+  has_other: Bool,
+  leaves_field: Bool,
+) {
+  which = each(Field.all)
+  other = if has_other { "7" } else { "" }
+  before = match which {
+    :heading => ""
+    :east => "0\r\t{other}\t"
+    :north => "0\r{other}\t"
+  }
+
+  sign = if is_negative and which is not :heading { "-" } else { "" }
+  tab = if leaves_field { "\t" } else { "" }
+  var player = Player.new(samples.strait())
+  _ = player.press("{before}{sign}{typed(whole)}")
+  unpointed = player.app
+  _ = player.press(".{typed(fraction)}{tab}")
+  pointed = player.app.form
+  screen = player.press("\r\r")
+  expect player.app.flight == unpointed.flight and player.app.form == pointed
+  expect screen.contains("Type a whole number.")
+
+  // The point takes no digit's place, and shows even if the field is full.
+  fitting = fraction.first_items(max(which.max_digits - whole.size, 0))
+  expect screen.contains(" {sign}{typed(whole.first_items(which.max_digits))}.{typed(fitting)}")
+  _ = player.press(tab + "\x7f".repeat(fitting.size + 1))
+  expect player.app == unpointed
 }

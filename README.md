@@ -21,6 +21,8 @@ It needs a terminal of 80 by 24 or more, with a font that has braille dots.
 | After the flight | Up and Down choose a leg, and Enter studies it. `r` flies again, and `n` starts the next ocean |
 | At any time | `?` shows the method and a table of bearings, and `q` quits |
 
+Headings and miles are whole numbers, and Enter refuses one that has a decimal point.
+
 The bird flies at 30 knots, and a wind is named for where it blows from. So 120 minutes on heading
 060° is 52 miles east and 30 north, and a wind from 000° at 10 knots adds 20 miles south.
 
@@ -36,6 +38,8 @@ The bird flies at 30 knots, and a wind is named for where it blows from. So 120 
   the law of cosines, to the nearest mile.
 - The flight gives out its track only once it has ended and your last estimate is in. Before that it
   gives the bird's position only within sight of an island, and a fix is the true position.
+- While a field holds a decimal point, the form refuses Enter and keeps what was typed. That a typed
+  point gets into its field is only tested.
 
 ## What's only tested
 - The trigonometry and rounding that turn a leg into miles, and the minute at which land or an

@@ -133,6 +133,7 @@ fn form_keys(edit app: App, enter_help: Str) {
   }
 
   if ui.is_pressed(:char('-')) { app.form.type_minus() }
+  if ui.is_pressed(:char('.')) { app.form.type_point() }
   if ui.is_pressed(:backspace) { app.form.erase() }
   for key in [tui.Key.tab, :up, :down, :char(' '), :char(',')] {
     if ui.is_pressed(key) { app.form.switch_field() }

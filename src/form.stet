@@ -11,6 +11,7 @@ pub table Field | title: Str | max_digits: Int {
 pub table Refusal | message: Str {
   no_heading      | "Type a heading from 0 to 360."
   no_position     | "Type a number of miles."
+  not_whole       | "Type a whole number."
 }
 
 pub type Form { pub readonly focus: Field, typed: [Text; 3] = ["", "", ""] }
@@ -24,13 +25,18 @@ pub fn Form.text(self, field: Field) -> Str { @typed[Int(field)] }
 pub fn Form.type_digit(edit self, digit: Char) {
   require digit.is_digit()
 
-  if @text(@focus).trim_prefix("-").size < @focus.max_digits {
+  if @text(@focus).bytes.count(byte => byte.is_digit()) < @focus.max_digits {
     @typed[Int(@focus)].push_char(digit)
   }
 }
 
 pub fn Form.type_minus(edit self) {
   if @focus is not :heading and @text(@focus).is_empty() { @typed[Int(@focus)].push('-') }
+}
+
+// Even a full field takes a point, or Enter would accept what's there as a whole number.
+pub fn Form.type_point(edit self) {
+  if not @text(@focus).has('.') { @typed[Int(@focus)].push('.') }
 }
 
 pub fn Form.erase(edit self) {
@@ -59,6 +65,12 @@ pub type Answer = heading(Bearing) | estimate(Miles) | unfinished
 
 // Handles Enter, which moves on from East, and from North too if East is still blank.
 pub fn Form.enter(edit self) -> Answer {
+  // A point in any field stops Enter, and what was typed stays to be mended.
+  claim if (any field: Field { (old self).text(field).has('.') }) {
+    fails Refusal.not_whole and self == old self
+  }
+
+  if @typed.any(text => text.has('.')) { fail Refusal.not_whole }
   if @focus is :heading { return :heading(@heading() else fail Refusal.no_heading) }
   if @text(@focus).to_int() is none { fail Refusal.no_position }
   if @focus is :north and @estimate() is some(position) { return :estimate(position) }

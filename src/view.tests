@@ -29,7 +29,7 @@ test "the help's example is right" {
 
 // Whole numbers are among the keys, so that a short run of them can reach the debrief.
 const strokes = [
-  "0\r", "180\r", "120\r", "9999\r", "-9999\r", "7", "-", "\r", "\t", "\x7f", "\x1b", "\x1b[A",
+  "0\r", "180\r", "120\r", "9999\r", "-9999\r", "7", "-", ".", "\r", "\t", "\x7f", "\x1b", "\x1b[A",
   "\x1b[B", "k", "u", "r", "n", "q", "?",
 ]
 

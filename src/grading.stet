@@ -106,15 +106,12 @@ fn distance_share(miles: Int, reckoned: Miles, intended: Miles) -> Int {
   gap_squared = reckoned.minus(intended).squared()
   if gap_squared == 0 { return 0 }
 
-  // Only 4 × miles × ab isn't whole. It's scaled before its root is taken, and rounding that up
-  // can't change a quotient that's rounded down.
+  // 2 × miles × (a - b)² is a whole number less 4 × miles × ab. Rounding that last term up can't
+  // change a quotient that's rounded down, so long as it's scaled before its root is taken.
   (a_squared, b_squared) = (reckoned.squared(), intended.squared())
+  whole = 2 * miles * (a_squared + b_squared)
   both_lengths = root_rounded_up(i128(16) * miles * miles * a_squared * b_squared)
-  scaled_stretch = 2 * miles * (a_squared + b_squared) - both_lengths
-  share = (scaled_stretch + gap_squared).floor_div(2 * gap_squared)
-  spec whole = 2 * miles * (a_squared + b_squared)
-  prove whole - (2 * share - 1) * gap_squared >= both_lengths
-  prove whole - (2 * share + 1) * gap_squared < both_lengths
+  share = (whole - both_lengths + gap_squared).floor_div(2 * gap_squared)
   proof squares_keep_order(both_lengths, whole - (2 * share - 1) * gap_squared)
   proof squares_keep_order(whole - (2 * share + 1) * gap_squared, both_lengths - 1)
   share

@@ -1,6 +1,6 @@
 // Where the bird really goes. Nothing here knows what the student believes: a heading is all that
 // comes in.
-import ./ocean { Island, Minutes, Ocean, Spell, Wind, airspeed_knots }
+import ./ocean { Chart, Island, Minutes, Ocean, Spell, Wind, airspeed_knots }
 import ./plane { Bearing, Miles, leads_to }
 
 // How far away an island can be seen.
@@ -32,7 +32,7 @@ pub type Bird {
 }
   // The true track follows from the legs' headings, winds and minutes alone.
   claim @track.size == @legs.size + 1
-    and @track[0] == @sea.start
+    and @track[0] == @sea.chart.start
     and every i in 0..@legs.size { leads_to(@track[i], @legs[i].ground_run(), @track[i + 1]) }
 
   // Every minute of the weather is either in a leg or still ahead.
@@ -42,12 +42,12 @@ pub type Bird {
 pub fn Bird.new(take sea: Ocean) -> Bird {
   claim result.sea == sea and result.legs.is_empty()
 
-  Bird { legs: [], track: [sea.start], ahead: sea.weather, sea }
+  Bird { legs: [], track: [sea.chart.start], ahead: sea.weather, sea }
 }
 
 pub fn Bird.position(self) -> Miles { @track[@legs.size] }
 
-pub fn Bird.has_landed(self) -> Bool { @sea.is_land(@position()) }
+pub fn Bird.has_landed(self) -> Bool { @sea.chart.is_land(@position()) }
 
 pub fn Bird.minutes_flown(self) -> Int {
   claim result == @legs.sum(leg => leg.minutes)
@@ -63,10 +63,10 @@ pub fn Bird.minutes_left(self) -> Int {
 
 pub fn Bird.island_in_sight(self) -> Island? {
   claim if result is some(island) {
-    @sea.islands.has(island) and @position().is_within(sight_miles, island.position)
+    @sea.chart.islands.has(island) and @position().is_within(sight_miles, island.position)
   }
 
-  @sea.islands.first_where(island => @position().is_within(sight_miles, island.position))
+  @sea.chart.islands.first_where(island => @position().is_within(sight_miles, island.position))
 }
 
 // Flies one leg, which lasts until the wind changes or something comes into sight.
@@ -84,7 +84,7 @@ pub fn Bird.fly(edit self, heading: Bearing) {
   claim @ahead.sum(spell => spell.minutes) < (old @ahead).sum(spell => spell.minutes)
 
   spell = @ahead[0]
-  leg = next_leg(@sea, @position(), heading, spell)
+  leg = next_leg(@sea.chart, @position(), heading, spell)
   @track.push(@position().plus(leg.ground_run()))
   @legs.push(leg)
   if leg.minutes < spell.minutes {
@@ -94,14 +94,14 @@ pub fn Bird.fly(edit self, heading: Bearing) {
   }
 }
 
-fn next_leg(sea: Ocean, from: Miles, heading: Bearing, spell: Spell) -> Leg {
+fn next_leg(chart: Chart, from: Miles, heading: Bearing, spell: Spell) -> Leg {
   claim result.heading == heading and result.wind == spell.wind and result.minutes <= spell.minutes
 
   var before = from
   for minutes in lookout_minutes..spell.minutes by lookout_minutes {
     leg = Leg { heading, wind: spell.wind, minutes }
     here = from.plus(leg.ground_run())
-    if sea.is_land(here) or sea.islands.any(island => comes_into_sight(island, before, here)) {
+    if chart.is_land(here) or chart.islands.any(island => comes_into_sight(island, before, here)) {
       return leg
     }
 

@@ -56,7 +56,7 @@ test "each minute is flown in the wind that was forecast for it" (
 // Solves the wind triangle, so that the bird moves straight toward the estuary.
 fn best_heading(bird: Bird) -> Bearing {
   wind = bird.ahead[0].wind
-  course = bird.sea.estuary.minus(bird.position()).bearing() else panic("it has landed")
+  course = bird.sea.chart.estuary.minus(bird.position()).bearing() else panic("it has landed")
   crosswind = F64(wind.knots) * F64(wind.from - course).to_radians().sin()
   correction = (crosswind / F64(airspeed_knots)).asin().to_degrees().round()
   plane.turned(course, i32(correction.to_int() else panic("the wind is faster than the bird")))

@@ -2,14 +2,14 @@
 import extra/term_ui as ui
 import extra/tui { Run, Style }
 import ./flight { Entry }
-import ./ocean { Ocean }
+import ./ocean { Chart }
 import ./plane { Miles }
 import ./plot { Plot }
 import ./styles
 
 // `draft` is an estimate that's still being typed. Drawing it lets the student see a slip of the
 // finger before it's logged.
-pub fn in_flight(sea: Ocean, log: [Entry], belief: Miles, draft: Miles?) {
+pub fn in_flight(sea: Chart, log: [Entry], belief: Miles, draft: Miles?) {
   ui.canvas((edit frame) => {
     var plot = Plot.new(frame.columns, frame.rows, landmarks(sea) + believed_positions(log))
     background(edit plot, sea)
@@ -23,7 +23,7 @@ pub fn in_flight(sea: Ocean, log: [Entry], belief: Miles, draft: Miles?) {
   })
 }
 
-pub fn both_tracks(sea: Ocean, log: [Entry], track: [Miles]) {
+pub fn both_tracks(sea: Chart, log: [Entry], track: [Miles]) {
   require track.size == log.size + 1
 
   ui.canvas((edit frame) => {
@@ -69,7 +69,7 @@ fn legend(keys: [(Str, Style)]) {
   )
 }
 
-fn landmarks(sea: Ocean) -> List<Miles> {
+fn landmarks(sea: Chart) -> List<Miles> {
   sea.islands.map(island => island.position) + [sea.start, sea.estuary]
 }
 
@@ -77,7 +77,7 @@ fn believed_positions(log: [Entry]) -> List<Miles> {
   log.map(entry => entry.estimate) + log.map(entry => entry.belief())
 }
 
-fn background(edit plot: Plot, sea: Ocean) {
+fn background(edit plot: Plot, sea: Chart) {
   plot.shade(Style { ..styles.land, dim: true }, position => sea.is_land(position))
   plot.grid()
 }
@@ -89,13 +89,13 @@ fn believed_track(edit plot: Plot, log: [Entry]) {
   }
 }
 
-fn mark_landmarks(edit plot: Plot, sea: Ocean) {
+fn mark_landmarks(edit plot: Plot, sea: Chart) {
   plot.mark(sea.start, 'S', styles.strong)
   plot.mark(sea.estuary, '★', Style { ..styles.land, bold: true })
   for island in sea.islands { plot.mark(island.position, '▲', styles.land) }
 }
 
-fn name_landmarks(edit plot: Plot, sea: Ocean) {
+fn name_landmarks(edit plot: Plot, sea: Chart) {
   plot.name(sea.estuary, "Estuary", Style { ..styles.land, bold: true })
   for island in sea.islands { plot.name(island.position, island.name, styles.land) }
 }

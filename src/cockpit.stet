@@ -22,7 +22,7 @@ fn layout(flight: Flight, title: Str, draft: Miles?, children: fn()) {
     })
 
     ui.panel("Chart, by your reckoning ◆", width: :fill, () => {
-      chart.in_flight(flight.sea(), flight.log, flight.belief(), draft)
+      chart.in_flight(flight.chart(), flight.log, flight.belief(), draft)
     })
   })
 }
@@ -45,7 +45,7 @@ pub fn steering(edit app: App, spell: Spell) {
 // A student who has reckoned their way ashore would otherwise turn back for the estuary, and
 // circle at sea until the bird tires.
 fn steering_hint(flight: Flight) -> Text {
-  sea = flight.sea()
+  sea = flight.chart()
   if sea.is_land(flight.belief()) {
     inland = sea.estuary.minus(sea.start).bearing() else panic("the route has a length")
     return "No land yet, whatever you reckon. The coast lies toward {wording.degrees(inland)}."
@@ -95,7 +95,7 @@ pub fn sighting(edit app: App, island: Island, position: Miles) {
 }
 
 fn briefing(flight: Flight, wind: Wind, minutes: Int) {
-  estuary = flight.sea().estuary
+  estuary = flight.chart().estuary
   fact("Leg begins", wording.position(flight.belief()), styles.believed)
   fact("Estuary", wording.position(estuary), styles.land)
   fact("  from there", wording.bearing_and_range(estuary.minus(flight.belief())), styles.land)

@@ -23,21 +23,24 @@ pub fn show(edit app: App, outcome: Outcome) {
     })
 
     ui.panel("Chart", width: :fill, () => {
-      chart.both_tracks(app.flight.sea(), app.flight.log, outcome.track)
+      chart.both_tracks(app.flight.chart(), app.flight.log, outcome.track)
     })
   })
 
   if ui.is_pressed(:enter, help: "study the leg") { app.is_studying = true }
-  if ui.is_pressed(:char('r'), help: "fly it again") { app = App.new(app.flight.sea()) }
+  if ui.is_pressed(:char('r'), help: "fly it again") {
+    app = App { flight: app.flight.restarted() }
+  }
+
   if ui.is_pressed(:char('n'), help: "next ocean") {
-    app = App.new(ocean.invent(app.flight.sea().number +% 1))
+    app = App.new(ocean.invent(app.flight.ocean_number() +% 1))
   }
 }
 
 fn summary(flight: Flight, outcome: Outcome) {
   end = outcome.track.last() else panic("a track has its start")
   place = if outcome.has_landed { "Ashore" } else { "Worn out" }
-  ui.label("{place} {end.minus(flight.sea().estuary).length()} nm from the estuary,")
+  ui.label("{place} {end.minus(flight.chart().estuary).length()} nm from the estuary,")
   ui.label("{end.minus(flight.belief()).length()} nm from where you reckoned.")
   ui.label("")
   charges = flight.charges()

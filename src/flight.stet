@@ -2,7 +2,7 @@
 // private, so the screen can learn where it is only from `stage`.
 import ./bird { Bird, Leg }
 import ./grading { Charges, Grade }
-import ./ocean { Island, Ocean, Spell }
+import ./ocean { Chart, Island, Ocean, Spell }
 import ./plane { Bearing, Miles }
 
 // A line of the log. `from` is where the student believed the leg began, and `fix` is a correction
@@ -30,7 +30,7 @@ pub type Flight { bird: Bird, pub readonly log: List<Entry>, may_take_fix: Bool 
 
   // Each leg is graded from where the student believed it began.
   claim every i in 0..@log.size {
-    @log[i].from == if i == 0 { @bird.sea.start } else { @log[i - 1].belief() }
+    @log[i].from == if i == 0 { @bird.sea.chart.start } else { @log[i - 1].belief() }
   }
 
   // A fix is where the bird really was.
@@ -42,7 +42,13 @@ pub type Flight { bird: Bird, pub readonly log: List<Entry>, may_take_fix: Bool 
 
 pub fn Flight.new(take sea: Ocean) -> Flight { Flight { bird: Bird.new(sea), log: [] } }
 
-pub fn Flight.sea(self) -> read Ocean { @bird.sea }
+// Returns a new attempt at the same ocean.
+pub fn Flight.restarted(self) -> Flight { Flight.new(copy @bird.sea) }
+
+pub fn Flight.ocean_number(self) -> u32 { @bird.sea.number }
+
+// The whole ocean isn't given out, since it has the winds that are still to come.
+pub fn Flight.chart(self) -> read Chart { @bird.sea.chart }
 
 pub fn Flight.minutes_flown(self) -> Int { @bird.minutes_flown() }
 
@@ -50,7 +56,7 @@ pub fn Flight.minutes_left(self) -> Int { @bird.minutes_left() }
 
 // Where the student believes the bird was at the end of the log.
 pub fn Flight.belief(self) -> Miles {
-  if @log.last() is some(entry) { entry.belief() } else { @bird.sea.start }
+  if @log.last() is some(entry) { entry.belief() } else { @bird.sea.chart.start }
 }
 
 pub fn Flight.grade(self, index: Size) -> Grade {
@@ -93,7 +99,7 @@ pub fn Flight.stage(self) -> Stage {
   claim if result is :sighting(island, position) {
     position == @bird.position()
       and @log.size == @bird.legs.size
-      and @bird.sea.islands.has(island)
+      and @bird.sea.chart.islands.has(island)
       and position.is_within(bird.sight_miles, island.position)
   }
 

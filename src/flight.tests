@@ -41,7 +41,7 @@ test "an island offers a fix, but only once the estimate is in" {
   flight.steer(0)
   expect flight.stage() is :reckoning(_, :island)
   flight.log_estimate(at(100, 205))
-  expect flight.stage() == :sighting(strait().islands[0], at(120, 205))
+  expect flight.stage() == :sighting(strait().chart.islands[0], at(120, 205))
 }
 
 test "the leg after a fix is graded from the fix, and earlier charges stand" {

@@ -109,7 +109,7 @@ test "however wild an estimate is, its charges add up to the miss" (
 fn charged_on_ocean_12(east: Int, north: Int) -> (Int, Int, Int) {
   sea = ocean.invent(12)
   leg = Leg { heading: 90, wind: sea.weather[0].wind, minutes: sea.weather[0].minutes }
-  charges = grade(leg, sea.start, at(east, north)).charges
+  charges = grade(leg, sea.chart.start, at(east, north)).charges
   (charges.wind, charges.direction, charges.distance)
 }
 

@@ -21,17 +21,17 @@ pub data Island { name: Text, position: Miles }
 // The mainland is a row of overlapping circles.
 pub data Headland { center: Miles, radius: Int }
 
+// The part of an ocean that the student may see from the start.
+pub data Chart { start: Miles, estuary: Miles, mainland: List<Headland>, islands: List<Island> }
+
 pub data Ocean {
   number: u32,
-  start: Miles,
-  estuary: Miles,
-  mainland: List<Headland>,
-  islands: List<Island>,
+  chart: Chart,
   // The bird's strength lasts exactly as long as these do.
   weather: List<Spell>,
 }
 
-pub fn Ocean.is_land(self, position: Miles) -> Bool {
+pub fn Chart.is_land(self, position: Miles) -> Bool {
   @mainland.any(headland => position.is_within(headland.radius, headland.center))
 }
 
@@ -65,14 +65,14 @@ pub fn invent(number: u32) -> Ocean {
   course = rng.below(360)
   miles = rng.between(480, 580)
   route = Route { start: middle.minus(plane.step(course, u16(miles / 2))), course, miles }
-  Ocean {
-    number,
+  chart = Chart {
     start: route.start,
     estuary: route.at(miles, 0),
     mainland: invent_mainland(edit rng, route),
     islands: invent_islands(edit rng, route),
-    weather: invent_weather(edit rng, miles + spare_miles),
   }
+
+  Ocean { number, chart, weather: invent_weather(edit rng, miles + spare_miles) }
 }
 
 fn invent_mainland(edit rng: Rng, route: Route) -> List<Headland> {

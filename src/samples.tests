@@ -1,5 +1,5 @@
 // Oceans that are simple enough to work by hand.
-import ./ocean { Headland, Island, Ocean, Spell, Wind }
+import ./ocean { Chart, Headland, Island, Ocean, Spell, Wind }
 import ./plane { Miles }
 
 pub fn at(east: Int, north: Int) -> Miles { Miles { east, north } }
@@ -12,10 +12,12 @@ pub const calm = Wind { from: 0, knots: 0 }
 pub fn strait() -> Ocean {
   Ocean {
     number: 7,
-    start: at(100, 100),
-    estuary: at(120, 300),
-    mainland: [Headland { center: at(120, 400), radius: 100 }],
-    islands: [Island { name: "Tern Rock", position: at(129, 217) }],
+    chart: Chart {
+      start: at(100, 100),
+      estuary: at(120, 300),
+      mainland: [Headland { center: at(120, 400), radius: 100 }],
+      islands: [Island { name: "Tern Rock", position: at(129, 217) }],
+    },
     weather: [
       Spell { wind: westerly, minutes: 120 },
       Spell { wind: calm, minutes: 240 },

@@ -66,7 +66,7 @@ fn help_dialog(edit app: App) {
 fn title_bar(flight: Flight) {
   ui.row(gap: 2, padding: (1, 0), () => {
     ui.label("Navigate Like a Godwit", style: styles.strong)
-    ui.label("ocean {flight.sea().number}", style: styles.faint)
+    ui.label("ocean {flight.ocean_number()}", style: styles.faint)
     ui.spacer()
     ui.label("flown {clock(flight.minutes_flown())}, strength for {clock(flight.minutes_left())}")
   })

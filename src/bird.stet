@@ -13,14 +13,26 @@ const lookout_minutes = 10
 pub data Leg { heading: Bearing, wind: Wind, minutes: Minutes }
 
 // The step that the bird would make in still air.
-pub fn Leg.air_run(self) -> Miles { plane.travel(@heading, airspeed_knots, u16(@minutes)) }
+pub fn Leg.air_run(self) -> Miles {
+  claim plane.is_travel(result, @heading, 30, @minutes)
+
+  plane.travel(@heading, airspeed_knots, u16(@minutes))
+}
 
 pub fn Leg.downwind(self) -> Bearing { plane.turned(@wind.from, 180) }
 
 // The step that the wind adds.
-pub fn Leg.drift(self) -> Miles { plane.travel(@downwind(), u16(@wind.knots), u16(@minutes)) }
+pub fn Leg.drift(self) -> Miles {
+  claim plane.is_travel(result, @wind.from + 180, @wind.knots, @minutes)
 
-pub fn Leg.ground_run(self) -> Miles { @air_run().plus(@drift()) }
+  plane.travel(@downwind(), u16(@wind.knots), u16(@minutes))
+}
+
+pub fn Leg.ground_run(self) -> Miles {
+  claim leads_to(@air_run(), @drift(), result)
+
+  @air_run().plus(@drift())
+}
 
 pub type Bird {
   pub readonly sea: Ocean,

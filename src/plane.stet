@@ -20,18 +20,32 @@ pub spec fn leads_to(from: Miles, step: Miles, to: Miles) -> Bool {
   from.east + step.east == to.east and from.north + step.north == to.north
 }
 
-pub fn Miles.dot(self, other: Miles) -> Int { @east * other.east + @north * other.north }
+pub spec fn squared_distance(from: Miles, to: Miles) -> Int {
+  (east, north) = (to.east - from.east, to.north - from.north)
+  east * east + north * north
+}
+
+// Says whether the root of `squared` is `miles`, to the nearest mile. No root of a whole number
+// ends in an exact half.
+pub spec fn root_rounds_to(squared: Int, miles: Int) -> Bool {
+  miles >= 0
+    and (miles == 0 or (2 * miles - 1) * (2 * miles - 1) < 4 * squared)
+    and 4 * squared < (2 * miles + 1) * (2 * miles + 1)
+}
 
 pub fn Miles.squared(self) -> Int { @east * @east + @north * @north }
 
 // Returns the length, to the nearest mile.
 pub fn Miles.length(self) -> Int {
   claim result >= 0 and (result == 0) == (self == nowhere)
+  claim root_rounds_to(squared_distance(nowhere, self), result)
 
   ((4 * @squared()).isqrt() + 1) / 2
 }
 
 pub fn Miles.is_within(self, radius: Int, center: Miles) -> Bool {
+  claim result == (squared_distance(center, self) <= radius * radius)
+
   @minus(center).squared() <= radius * radius
 }
 
@@ -58,11 +72,21 @@ fn scaled_sine(degrees: Int) -> Sine {
 
 // Returns the step made by moving on a bearing, with each part rounded to the nearest mile.
 pub fn travel(bearing: Bearing, knots: u16, minutes: u16) -> Miles {
+  claim is_travel(result, bearing, knots, minutes)
+
   sixtieths: Int = knots * minutes
   Miles {
     east: part(sixtieths, sines[bearing]),
     north: part(sixtieths, sines[turned(bearing, 90)]),
   }
+}
+
+// Each part of the step is within half a mile of speed × time × the table's sine or cosine.
+pub spec fn is_travel(made: Miles, bearing: Int, knots: Int, minutes: Int) -> Bool {
+  mile = 60 * sine_scale
+  east = knots * minutes * sines[bearing.floor_mod(360)]
+  north = knots * minutes * sines[(bearing + 90).floor_mod(360)]
+  2 * (made.east * mile - east).abs() <= mile and 2 * (made.north * mile - north).abs() <= mile
 }
 
 pub fn step(bearing: Bearing, miles: u16) -> Miles { travel(bearing, miles, 60) }

@@ -17,6 +17,16 @@ test "a step is within half a mile of a calculator's" (bearing: Bearing, knots: 
   expect F64(made.north).is_near(miles * angle.cos(), 0.501)
 }
 
+// The claims about a step take this table as given.
+test "every sine in the table is right to six places" {
+  for degrees in 0..360 {
+    expect F64(sines[degrees]).is_near(1_000_000.0 * F64(degrees).to_radians().sin(), 0.5)
+  }
+
+  expect [sines[0], sines[1], sines[30], sines[45], sines[90], sines[240]]
+    == [0, 17_452, 500_000, 707_107, 1_000_000, -866_025]
+}
+
 test "every bearing is read back from its step, and is undone by its opposite" {
   for bearing in 0..360 {
     expect step(bearing, 500).bearing() == bearing

@@ -40,6 +40,25 @@ pub fn grade(leg: Leg, from: Miles, estimate: Miles) -> Grade {
   claim result.charges.total() == result.error.length()
   claim (result.charges.total() == 0) == (estimate == result.answer)
 
+  // The wind is blamed exactly when leaving it out, or reversing it, explains at least half of the
+  // miss. It's then charged the miles that getting it right would have saved.
+  spec miss = result.error.length()
+  spec beyond_air_run = estimate.minus(from).minus(leg.air_run())
+  spec if_left_out = beyond_air_run.length()
+  spec if_reversed = beyond_air_run.plus(leg.drift()).length()
+  spec saved = miss - min(if_left_out, if_reversed)
+  claim result.charges.wind == if 2 * saved >= miss { saved } else { 0 }
+
+  // The slip that's named is the one that was charged for.
+  claim match result.wind_use {
+    :allowed_for => result.charges.wind == 0
+    :left_out => result.charges.wind > 0 and if_left_out <= if_reversed
+    :reversed => result.charges.wind > 0 and if_reversed < if_left_out
+  }
+
+  // A student whose only slip was with the wind isn't told that anything else was wrong.
+  claim if if_left_out == 0 or if_reversed == 0 { result.charges.wind == miss }
+
   // Nobody is blamed for forgetting a wind that didn't move the bird.
   claim if leg.drift() == plane.nowhere { result.charges.wind == 0 }
 
@@ -79,6 +98,12 @@ spec fn share_reaches(halves: Int, miles: Int, reckoned: Miles, intended: Miles)
 }
 
 fn run_with(leg: Leg, wind_use: WindUse) -> Miles {
+  claim match wind_use {
+    :allowed_for => result == leg.ground_run()
+    :left_out => result == leg.air_run()
+    :reversed => leads_to(result, leg.drift(), leg.air_run())
+  }
+
   drift = leg.drift()
   leg.air_run()
     .plus(Miles { east: wind_use.drifts * drift.east, north: wind_use.drifts * drift.north })

@@ -47,6 +47,17 @@ test "on any leg, an answer for still air is charged to the wind alone" (leg: Le
   expect grade(leg, at(0, 0), leg.air_run()).charges == Charges { wind: leg.drift().length() }
 }
 
+test "of two slips that explain as much, the wind is taken to be left out" {
+  // The estimate is 10 miles from where either slip ends, and 30 from the answer.
+  expect graded(90, 160).wind_use == :left_out and graded(90, 160).charges.wind == 20
+}
+
+// Reversing the wind is the most that it can account for. The extra mile is for rounding.
+test "the wind is never charged more than twice its drift" (leg: Leg, east: i8, north: i8) {
+  drift = leg.drift()
+  expect grade(leg, at(0, 0), at(east, north)).charges.wind <= drift.plus(drift).length() + 1
+}
+
 test "a grade is the same wherever the leg was believed to begin" (
   leg: Leg,
   east: i8,

@@ -43,9 +43,8 @@ fn summary(flight: Flight, outcome: Outcome) {
   ui.label("{place} {end.minus(flight.chart().estuary).length()} nm from the estuary,")
   ui.label("{end.minus(flight.belief()).length()} nm from where you reckoned.")
   ui.label("")
-  charges = flight.charges()
-  bars(charges)
-  ui.text(advice(charges, flight.worst_miss()), style: styles.faint)
+  bars(flight.charges())
+  ui.text(advice(flight).text, style: styles.faint)
 }
 
 pub fn bars(charges: Charges) {
@@ -67,16 +66,35 @@ fn bar(name: Str, miles: Size, total: Int) {
   )
 }
 
-fn advice(charges: Charges, worst_miss: Int) -> Str {
-  if charges.total() == 0 { return "Flawless. A godwit would follow you anywhere." }
-  if worst_miss <= rounding_miles { return "Within rounding on every leg." }
-  if charges.wind >= max(charges.direction, charges.distance) {
-    "Next time, add the drift. It points away from where the wind is from."
-  } else if charges.direction >= charges.distance {
-    "Next time, check the signs, and that sine is east, cosine north."
-  } else {
-    "Next time, halve the minutes: at 30 knots, that's the air run in miles."
+table Advice      | text: Str {
+  flawless        | "Flawless. A godwit would follow you anywhere."
+  within_rounding | "Within rounding on every leg."
+  wind            | "Next time, add the drift. It points away from where the wind is from."
+  direction       | "Next time, check the signs, and that sine is east, cosine north."
+  distance        | "Next time, halve the minutes: at 30 knots, that's the air run in miles."
+}
+
+fn advice(flight: Flight) -> Advice {
+  // Praise is for a flight with no miss, and nobody is told off unless a leg misses by 2 nm or
+  // more.
+  claim (result is :flawless) == (flight.worst_miss() == 0)
+  claim (result is :within_rounding) == (flight.worst_miss() == 1)
+
+  // Advice is on the cause with the largest total.
+  spec totals = flight.charges()
+  spec largest = max(totals.wind, max(totals.direction, totals.distance))
+  claim match result {
+    :wind => totals.wind == largest
+    :direction => totals.direction == largest
+    :distance => totals.distance == largest
+    :flawless | :within_rounding => true
   }
+
+  (charges, worst_miss) = (flight.charges(), flight.worst_miss())
+  if worst_miss == 0 { return :flawless }
+  if worst_miss <= rounding_miles { return :within_rounding }
+  if charges.wind >= max(charges.direction, charges.distance) { return :wind }
+  if charges.direction >= charges.distance { :direction } else { :distance }
 }
 
 fn legs(edit app: App) {

@@ -100,3 +100,34 @@ test "on any flight, the worst leg decides whether there's advice" (
   expect screen.contains("Within rounding on every leg.") == (worst == 1)
   expect screen.contains("Next time") == (worst == 2)
 }
+
+// Returns the numbers that follow `label`, up to the edge of its panel.
+fn numbers_after(screen: Str, label: Str) -> List<Int> {
+  (_, some(rest)) = screen.cut_text(label) else panic("{label} isn't on the screen")
+  rest.cut_text("│").0.words().filter_map(word => word.to_int())
+}
+
+test "on any flight, the bars and the last row are the sums of the rows above" (
+  headings: [plane.Bearing; 4],
+  slips: [(i8, i8); 4],
+) {
+  // A tall screen has room for every leg.
+  var player = Player.new(samples.strait(), (80, 40))
+  edit flight = player.app.flight
+  while flight.stage() is not :over(_) {
+    turn = flight.log.size % 4
+    flight.ignore_sighting()
+    flight.steer(headings[turn])
+    flight.log_estimate(flight.belief().plus(at(slips[turn].0, slips[turn].1)))
+  }
+
+  legs = flight.log.size
+  screen = player.press("")
+  rows = List.filled_by(legs, index => numbers_after(screen, "│ {right(index + 1, 3)} "))
+  expect rows.all(row => row.size == 5 and row[1] + row[2] + row[3] == row[4])
+  sums = List.filled_by(5, column => rows.sum(row => row[column]))
+  expect numbers_after(screen, "│ all ") == sums
+  expect numbers_after(screen, "Forgotten wind") == [sums[1]]
+  expect numbers_after(screen, "Wrong direction") == [sums[2]]
+  expect numbers_after(screen, "Wrong distance") == [sums[3]]
+}

@@ -72,17 +72,38 @@ pub fn Flight.grade(self, index: Size) -> Grade {
     == (entry.estimate.north - ended.north) - (entry.from.north - began.north)
   claim result.charges.total() == result.error.length()
 
+  // So all that's proved of a leg's grade holds of the log's.
+  claim result == grading.grade(entry.leg, entry.from, entry.estimate)
+
   grading.grade(@log[index].leg, @log[index].from, @log[index].estimate)
 }
 
 pub fn Flight.charges(self) -> Charges {
+  // Each cause's total is the sum of what the legs were charged for it.
+  spec legs = range_list(0, @log.size)
+  claim result.wind == legs.sum(i => @grade(i).charges.wind)
+  claim result.direction == legs.sum(i => @grade(i).charges.direction)
+  claim result.distance == legs.sum(i => @grade(i).charges.distance)
+
+  // The flight's total is the sum of its legs' misses.
+  claim result.total() == legs.sum(i => @grade(i).error.length())
+
   var sum = Charges {}
-  for index in 0..@log.size { sum = sum.plus(@grade(index).charges) }
+  for index in 0..@log.size {
+    invariant sum.wind + sum.direction + sum.distance
+      == range_list(0, index).sum(i => @grade(i).error.length())
+
+    sum = sum.plus(@grade(index).charges)
+  }
+
   sum
 }
 
 // The largest miss on any one leg, in miles.
 pub fn Flight.worst_miss(self) -> Int {
+  claim every i in 0..@log.size { @grade(i).error.length() <= result }
+  claim result == 0 or any i in 0..@log.size { @grade(i).error.length() == result }
+
   var worst = 0
   for index in 0..@log.size { worst = max(worst, @grade(index).charges.total()) }
   worst

@@ -37,6 +37,8 @@ pub fn grade(leg: Leg, from: Miles, estimate: Miles) -> Grade {
   claim leads_to(result.answer, result.error, estimate)
 
   // The three charges add up to the miss, and only a right answer is free.
+  claim result.charges.wind + result.charges.direction + result.charges.distance
+    == result.error.length()
   claim result.charges.total() == result.error.length()
   claim (result.charges.total() == 0) == (estimate == result.answer)
 

@@ -1,7 +1,8 @@
 // The state of the interface, and what the student can do to it.
 import ./flight { Flight }
-import ./form { Form, Refusal }
+import ./form { Field, Form, Refusal }
 import ./ocean { Ocean }
+import ./plane { Bearing, Miles }
 
 pub type Dialog = help | confirm_quit
 
@@ -21,6 +22,31 @@ pub fn App.new(take sea: Ocean) -> App { App { flight: Flight.new(sea) } }
 // The form asks for a heading while the flight is steering, and for an estimate while it's
 // reckoning, so its answer is always the one that the flight is waiting for.
 pub fn App.enter(edit self) {
+  // A heading that's typed is the one that's flown, and an estimate is logged as it was typed.
+  spec typed = old @form
+  claim every heading: Bearing {
+    if typed.offers_heading(heading) and not typed.has_point() {
+      @flight.headings() == (old @flight).headings() + [heading] and @flight.log == old @flight.log
+    }
+  }
+
+  claim every estimate: Miles {
+    if typed.offers_estimate(estimate) and not typed.has_point() {
+      @flight.log.size == (old @flight.log).size + 1
+        and @flight.log.last()?.estimate == estimate
+        and @flight.headings() == (old @flight).headings()
+    }
+  }
+
+  // Nothing else is flown or logged, and no number with a point is.
+  claim @flight == old @flight
+    or (any heading: Bearing { typed.offers_heading(heading) })
+    or (any estimate: Miles { typed.offers_estimate(estimate) })
+  claim if typed.has_point() { @flight == old @flight and @form == typed }
+
+  // No digit is left over to become part of the next number.
+  claim @flight == old @flight or every field: Field { @form.text(field).is_empty() }
+
   answer = @form.enter() catch refusal {
     @refusal = refusal
     return

@@ -128,6 +128,14 @@ fn prompt(app: App, text: Str) {
 }
 
 fn form_keys(edit app: App, enter_help: Str) {
+  // Nothing goes in a field unless its own key was pressed.
+  claim before Form.type_digit(_, digit) {
+    last ui.is_pressed(key) returned true and key == :char(digit)
+  }
+
+  claim before Form.type_minus(_) { last ui.is_pressed(key) returned true and key == :char('-') }
+  claim before Form.type_point(_) { last ui.is_pressed(key) returned true and key == :char('.') }
+
   for digit in "0123456789".chars {
     if ui.is_pressed(:char(digit)) { app.form.type_digit(digit) }
   }

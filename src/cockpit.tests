@@ -1,4 +1,5 @@
 import ./player { Player, keys_to_landfall, keys_to_sighting, screen_after }
+import ./plane
 import ./samples
 
 test "a leg begins with its wind, its minutes and where it's believed to begin" {
@@ -110,4 +111,64 @@ test "no number with a point is flown or logged, and erasing the point leaves it
   expect screen.contains(" {sign}{typed(whole.first_items(which.max_digits))}.{typed(fitting)}")
   _ = player.press(tab + "\x7f".repeat(fitting.size + 1))
   expect player.app == unpointed
+}
+
+// These are the keys that edit a field or leave it, and two that do nothing.
+type FormKey = digit(Digit) | minus | point | erase | tab | letter | plus
+type FormKeys = List<FormKey> where it.size <= 16
+
+fn FormKey.text(self) -> Text {
+  match self {
+    :digit(digit) => "{digit}"
+    :minus => "-"
+    :point => "."
+    :erase => "\x7f"
+    :tab => "\t"
+    :letter => "e"
+    :plus => "+"
+  }
+}
+
+// Returns what a field shows, without its cursor.
+fn shown(screen: Str, which: Field) -> Text {
+  (_, some(rest)) = screen.cut_text("│ {which.title} ") else panic("the field isn't on the screen")
+  rest.cut_text("│").0.replace("_", "").replace(" ", "")
+}
+
+test "whatever is typed, the heading on the screen is the one that's flown" (keys: FormKeys) {
+  var player = Player.new(samples.strait())
+  degrees = shown(player.press(keys.map(key => key.text()).join("")), :heading).to_int()
+  _ = player.press("\r")
+  if degrees is some(heading) and heading <= 360 {
+    expect player.app.flight.stage() is :reckoning(leg, _) and leg.heading == heading % 360
+  } else {
+    expect player.app.flight.minutes_flown() == 0
+  }
+}
+
+test "whatever is typed, the estimate on the screen is the one that's logged" (
+  east_keys: FormKeys,
+  north_keys: FormKeys,
+) {
+  var player = Player.new(samples.strait())
+  screen = player.press("0\r" + (east_keys + [:tab] + north_keys).map(key => key.text()).join(""))
+  _ = player.press(if player.app.form.focus is :east { "\r\r" } else { "\r" })
+  logged = player.app.flight.log.map(entry => entry.estimate)
+  if (shown(screen, :east).to_int(), shown(screen, :north).to_int()) is (some(east), some(north)) {
+    expect logged == [samples.at(east, north)]
+  } else {
+    expect logged.is_empty()
+  }
+}
+
+type Typable = Int where -9999 <= it <= 9999
+
+test "any heading and estimate go from the keys to the log unchanged" (
+  heading: plane.Bearing,
+  east: Typable,
+  north: Typable,
+) {
+  // The first leg of the strait is in open sea, so it lasts its 120 minutes on any heading.
+  row = "1  {heading.zero_pad(3)} 270/10  120{right(east, 6)}{right(north, 6)}"
+  expect screen_after("{heading}\r{east}\r{north}\r").contains(row)
 }

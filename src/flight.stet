@@ -50,6 +50,9 @@ pub fn Flight.ocean_number(self) -> u32 { @bird.sea.number }
 // The whole ocean isn't given out, since it has the winds that are still to come.
 pub fn Flight.chart(self) -> read Chart { @bird.sea.chart }
 
+// The heading of each leg that the bird has really flown.
+pub spec fn Flight.headings(self) -> [Bearing] { @bird.legs.map(leg => leg.heading) }
+
 pub fn Flight.minutes_flown(self) -> Int { @bird.minutes_flown() }
 
 pub fn Flight.minutes_left(self) -> Int { @bird.minutes_left() }
@@ -151,6 +154,7 @@ pub fn Flight.steer(edit self, heading: Bearing) {
     and leg.wind == stated.wind
     and leg.minutes <= stated.minutes
 
+  claim @headings() == (old self).headings() + [heading]
   claim @log == old @log
 
   @may_take_fix = false

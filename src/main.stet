@@ -7,8 +7,14 @@ import screen_io { ScreenIo }
 import terminal
 import extra/term_ui as ui
 import ./app { App }
+import ./flight { Flight }
 import ./ocean
 import ./view
+
+// Every heading and estimate comes through the form, so no screen can fly or log a number of its
+// own.
+claim never uses Flight.steer except [App.enter]
+claim never uses Flight.log_estimate except [App.enter]
 
 // A dead reckoning drill. Guide a godwit across an ocean without seeing where it really is.
 data Options {

@@ -38,6 +38,11 @@ pub type Flight { bird: Bird, pub readonly log: List<Entry>, may_take_fix: Bool 
     @log[i].fix is none or @log[i].fix == some(@bird.track[i + 1])
   }
 
+  // A fix comes only from an island that was in sight.
+  claim every entry in @log {
+    if entry.fix is some(fix) { @bird.sea.chart.has_island_within(15, fix) }
+  }
+
   claim if @may_take_fix { 0 < @log.size == @bird.legs.size }
 
 pub fn Flight.new(take sea: Ocean) -> Flight { Flight { bird: Bird.new(sea), log: [] } }
@@ -59,6 +64,12 @@ pub fn Flight.minutes_left(self) -> Int { @bird.minutes_left() }
 
 // Where the student believes the bird was at the end of the log.
 pub fn Flight.belief(self) -> Miles {
+  // It comes from the log alone, so it gives nothing away.
+  claim result == match @log.last() {
+    none => @bird.sea.chart.start
+    some(entry) => entry.fix else entry.estimate
+  }
+
   if @log.last() is some(entry) { entry.belief() } else { @bird.sea.chart.start }
 }
 
@@ -127,6 +138,17 @@ pub fn Flight.stage(self) -> Stage {
       and position.is_within(bird.sight_miles, island.position)
   }
 
+  // A leg's wind is stated before it's flown, and no later one is.
+  claim if result is :steering(spell) { @bird.ahead.first() == spell }
+
+  // The leg to be reckoned is the one just flown, and the lookout tells the truth.
+  claim (result is :reckoning(..)) == (@log.size < @bird.legs.size)
+  claim if result is :reckoning(leg, lookout) {
+    leg == @bird.legs.last()
+      and (lookout is :land) == @bird.has_landed()
+      and (lookout is :open_sea) == (not @bird.has_landed() and @bird.island_in_sight() is none)
+  }
+
   if @log.size < @bird.legs.size { return :reckoning(@bird.legs[@log.size], @lookout()) }
   if @bird.has_landed() or @bird.ahead.is_empty() {
     return :over(Outcome { has_landed: @bird.has_landed(), track: @bird.track })
@@ -166,6 +188,7 @@ pub fn Flight.log_estimate(edit self, estimate: Miles) {
 
   claim @bird == old @bird
   claim @belief() == estimate and @log[..@log.size - 1] == old @log
+  claim @log.last() is some(entry) and entry.estimate == estimate and entry.fix is none
 
   @log.push(Entry { leg: @bird.legs[@log.size], from: @belief(), estimate })
   @may_take_fix = true
@@ -192,6 +215,11 @@ pub fn Flight.ignore_sighting(edit self) {
 // A slip of the finger would otherwise throw off the rest of the flight. But after a sighting the
 // student knows the answer, so that estimate stands.
 pub fn Flight.can_retract(self) -> Bool {
+  // An estimate can't be changed from a place where the truth may have been shown.
+  claim if result {
+    not @bird.has_landed() and not @bird.ahead.is_empty() and @bird.island_in_sight() is none
+  }
+
   not @log.is_empty() and @stage() is :steering(_) and @bird.island_in_sight() is none
 }
 

@@ -35,6 +35,12 @@ pub fn Chart.is_land(self, position: Miles) -> Bool {
   @mainland.any(headland => position.is_within(headland.radius, headland.center))
 }
 
+pub spec fn Chart.has_island_within(self, miles: Int, position: Miles) -> Bool {
+  any island in @islands {
+    plane.squared_distance(island.position, position) <= miles * miles
+  }
+}
+
 // Routes cross here, which keeps the positions along them positive and to three digits.
 const middle = Miles { east: 400, north: 400 }
 

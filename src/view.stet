@@ -6,12 +6,26 @@ import ./cockpit
 import ./debrief
 import ./flight { Flight }
 import ./help
+import ./ocean
+import ./plane
 import ./study
 import ./styles
 import ./wording { clock }
 
 // This runs again after every key, so change the state only inside a handler.
 pub fn show(edit app: App) {
+  // Only the debrief and the study screen may grade a leg, or work out where one led. Every run and
+  // drift comes from `travel`, which a flight needs to move the bird, and the help for its table.
+  claim never uses plane.travel except [debrief.show, study.show, Flight.steer, help.show]
+
+  // Nor may another screen get at the winds to come, by making the ocean again.
+  claim never uses ocean.invent except [debrief.show]
+  claim never uses Flight.restarted except [debrief.show]
+
+  // Those two screens are shown only once the flight is over.
+  claim before debrief.show(shown, _) { shown.flight.stage() is :over(_) }
+  claim before study.show(shown) { shown.flight.stage() is :over(_) }
+
   ui.intercept_keys(_ => {
     app.refusal = none
     false

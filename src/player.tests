@@ -1,5 +1,6 @@
 // Plays the whole interface with no terminal.
 import extra/term_ui as ui
+import extra/tui
 import ./app { App }
 import ./ocean { Ocean }
 import ./samples
@@ -11,11 +12,13 @@ pub fn Player.new(take sea: Ocean, size: (Int, Int) = (80, 24)) -> Player {
   Player { app: App.new(sea), session: ui.Session.new(size) }
 }
 
-// Returns the text on the screen after these keys.
-pub fn Player.press(edit self, keys: Str) -> Text {
+pub fn Player.frame_after(edit self, keys: Str) -> tui.Frame {
   @session.send_keys(keys)
-  @session.render((edit provider) => with ui.View = edit provider { view.show(edit @app) }).text()
+  @session.render((edit provider) => with ui.View = edit provider { view.show(edit @app) })
 }
+
+// Returns the text on the screen after these keys.
+pub fn Player.press(edit self, keys: Str) -> Text { @frame_after(keys).text() }
 
 // These cross `samples.strait`. The student forgets the first leg's wind, and slips on no other.
 pub const keys_to_sighting = "0\r100\r160\r" + "0\r100\r205\r"

@@ -1,6 +1,7 @@
+import extra/tui
 import ./bird { Leg }
 import ./ocean { Wind }
-import ./player { Player, keys_to_landfall, screen_after }
+import ./player { Player, keys_to_landfall, keys_to_sighting, screen_after }
 import ./samples { at, strait }
 
 fn has_quit_after(keys: Str) -> Bool {
@@ -84,4 +85,63 @@ test "the wildest estimates can be logged, charted and studied" {
   corners = "0\r9999\r9999\r" + "0\r-9999\r-9999\rk" + "0\r9999\r9999\r" + "0\r-9999\r-9999\r"
   expect screen_after(corners).contains("all  400    0 ")
   expect screen_after(corners + "\x1b[B\r").contains("28313 nm -19998 -20043")
+}
+
+// Returns every cell of the screen with its style, apart from those that state a wind. They're in
+// the briefing, and in one column of the log.
+fn Player.seen_after(edit self, keys: Str) -> List<List<tui.Run>> {
+  var frame = @frame_after(keys)
+  frame.put(15, 6, " ".repeat("from 000°, 00 knots".char_count()), styles.plain)
+  for row in 16..22 { frame.put(11, row, " ".repeat("000/00".size), styles.plain) }
+  frame.runs()
+}
+
+// Says whether the rules let a student tell two flights apart by anything but their winds.
+fn may_look_different(one: Flight, other: Flight) -> Bool {
+  match (one.stage(), other.stage()) {
+    (:steering(spell), :steering(other_spell)) => spell.minutes != other_spell.minutes
+    (:reckoning(leg, lookout), :reckoning(other_leg, other_lookout)) =>
+      leg.minutes != other_leg.minutes or lookout != other_lookout
+    else => true
+  }
+}
+
+// A heading is given as a turn from the direct course, so that many flights near an island or land.
+type Turn { degrees: i8, east: i16, north: i16, aside: u8 }
+
+// Two birds cross one chart in different winds, so they're in different places and earn different
+// grades, while their students press the same keys.
+test "no cell of the screen depends on where the bird is, or on a wind that isn't stated" (
+  number: u32,
+  winds: [Wind; 3],
+  turns: [Turn; 8],
+) {
+  sea = ocean.invent(number)
+  var other_sea = copy sea
+  for index in 0..sea.weather.size { other_sea.weather[index].wind = winds[index % 3] }
+  course = sea.chart.estuary.minus(sea.chart.start).bearing() else panic("the route has a length")
+  var one = Player.new(sea), other = Player.new(other_sea)
+  for turn in turns {
+    estimate = "{turn.east}\r{turn.north}"
+    (open, close) = [("?", "?"), ("q", "n"), ("u", "{estimate}\r"), ("\r", "\x7f")][turn.aside % 4]
+    for keys in ["{plane.turned(course, turn.degrees / 4)}", "\r", estimate, "\r", open, close] {
+      (seen, other_seen) = (one.seen_after(keys), other.seen_after(keys))
+      if may_look_different(one.app.flight, other.app.flight) { return }
+      expect seen == other_seen
+    }
+  }
+}
+
+// These birds stay two miles apart, and sight the island and then the land at the same minutes.
+test "nothing is given away in sight of an island or land, until the estimate is in" {
+  var sea = strait(), other_sea = strait()
+  (sea.weather[0].wind.knots, other_sea.weather[0].wind.knots) = (11, 12)
+  var one = Player.new(sea), other = Player.new(other_sea), differences = List<Size>()
+  keys = keys_to_sighting + "k" + "0\r100\r280\r" + "0\r100\r300\r"
+  for index in 0..keys.size {
+    key = keys[index..index + 1]
+    if one.seen_after(key) != other.seen_after(key) { differences.push(index + 1) }
+  }
+
+  expect differences == [keys_to_sighting.size, keys.size]
 }

@@ -78,6 +78,8 @@ pub fn Bird.island_in_sight(self) -> Island? {
     @sea.chart.islands.has(island) and @position().is_within(sight_miles, island.position)
   }
 
+  claim (result is not none) == @sea.chart.has_island_within(15, @position())
+
   @sea.chart.islands.first_where(island => @position().is_within(sight_miles, island.position))
 }
 
@@ -91,6 +93,22 @@ pub fn Bird.fly(edit self, heading: Bearing) {
     and leg.heading == heading
     and leg.wind == (old @ahead)[0].wind
     and leg.minutes <= (old @ahead)[0].minutes
+
+  // A leg that's cut short hands the rest of its minutes on, in the same wind. No later wind
+  // changes.
+  spec stated = (old @ahead)[0]
+  spec later = (old @ahead)[1..]
+  claim @legs.last() is some(leg)
+    and if leg.minutes == stated.minutes {
+      @ahead == later
+    } else {
+      @ahead[1..] == later
+        and @ahead[0].wind == stated.wind
+        and @ahead[0].minutes == stated.minutes - leg.minutes
+    }
+
+  // The leg's minutes follow from the chart, the bird's place, the heading and the wind alone.
+  claim @legs.last() == next_leg(@sea.chart, (old self).position(), heading, stated)
 
   // Each leg uses up some of the weather, so a flight can't go on for ever.
   claim @ahead.sum(spell => spell.minutes) < (old @ahead).sum(spell => spell.minutes)
@@ -109,6 +127,11 @@ pub fn Bird.fly(edit self, heading: Bearing) {
 fn next_leg(chart: Chart, from: Miles, heading: Bearing, spell: Spell) -> Leg {
   claim result.heading == heading and result.wind == spell.wind and result.minutes <= spell.minutes
 
+  // A leg ends early only at a lookout that finds something, and it ends at the first that does.
+  claim result.minutes == spell.minutes
+    or (result.minutes % 10 == 0 and stops_at(chart, from, result, result.minutes))
+  claim every minutes in 10..result.minutes by 10 { not stops_at(chart, from, result, minutes) }
+
   var before = from
   for minutes in lookout_minutes..spell.minutes by lookout_minutes {
     leg = Leg { heading, wind: spell.wind, minutes }
@@ -121,6 +144,22 @@ fn next_leg(chart: Chart, from: Miles, heading: Bearing, spell: Spell) -> Leg {
   }
 
   Leg { heading, wind: spell.wind, minutes: spell.minutes }
+}
+
+// Says whether the bird is over land this far into a leg, or sees an island that it didn't see 10
+// minutes before.
+spec fn stops_at(chart: Chart, from: Miles, leg: Leg, minutes: Minutes) -> Bool {
+  here = place_after(from, leg, minutes)
+  before = if minutes <= 10 { from } else { place_after(from, leg, minutes - 10) }
+  chart.is_land(here) or any island in chart.islands {
+    plane.squared_distance(island.position, here)
+      <= 15 * 15
+      < plane.squared_distance(island.position, before)
+  }
+}
+
+spec fn place_after(from: Miles, leg: Leg, minutes: Minutes) -> Miles {
+  from.plus(Leg { ..leg, minutes }.ground_run())
 }
 
 // An island that's already in sight doesn't stop the bird again as it flies past.

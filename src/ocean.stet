@@ -32,6 +32,10 @@ pub data Ocean {
 }
 
 pub fn Chart.is_land(self, position: Miles) -> Bool {
+  claim result == any headland in @mainland {
+    plane.squared_distance(headland.center, position) <= headland.radius * headland.radius
+  }
+
   @mainland.any(headland => position.is_within(headland.radius, headland.center))
 }
 

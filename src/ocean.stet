@@ -21,6 +21,10 @@ pub data Island { name: Text, position: Miles }
 // The mainland is a row of overlapping circles.
 pub data Headland { center: Miles, radius: Int }
 
+spec fn Headland.covers(self, position: Miles) -> Bool {
+  plane.squared_distance(@center, position) <= @radius * @radius
+}
+
 // The part of an ocean that the student may see from the start.
 pub data Chart { start: Miles, estuary: Miles, mainland: List<Headland>, islands: List<Island> }
 
@@ -32,9 +36,7 @@ pub data Ocean {
 }
 
 pub fn Chart.is_land(self, position: Miles) -> Bool {
-  claim result == any headland in @mainland {
-    plane.squared_distance(headland.center, position) <= headland.radius * headland.radius
-  }
+  claim result == any headland in @mainland { headland.covers(position) }
 
   @mainland.any(headland => position.is_within(headland.radius, headland.center))
 }
@@ -66,11 +68,29 @@ const island_names: List<Text> = [
 type Route { start: Miles, course: Bearing, miles: Int }
 
 fn Route.at(self, along: Int, to_right: Int) -> Miles {
+  claim if to_right == 0 {
+    plane.leads_to(@start, plane.step(@course, u16(along)), result)
+  }
+
   side = plane.turned(@course, if to_right < 0 { -90 } else { 90 })
   @start.plus(plane.step(@course, u16(along))).plus(plane.step(side, u16(to_right.abs())))
 }
 
+// The miles that the bird makes good in this weather if every wind is dead ahead.
+spec fn miles_into_wind(weather: [Spell]) -> Int {
+  weather.sum(spell => (30 - spell.wind.knots) * spell.minutes / 60)
+}
+
 pub fn invent(number: u32) -> Ocean {
+  claim result.number == number
+
+  // The estuary is land, and the bird has the strength for 38 miles beyond it, however the winds
+  // blow.
+  claim result.chart.is_land(result.chart.estuary)
+  spec reach = miles_into_wind(result.weather) - 38
+  claim reach > 0
+    and plane.squared_distance(result.chart.start, result.chart.estuary) <= reach * reach
+
   var rng = random.new(number)
   course = rng.below(360)
   miles = rng.between(480, 580)
@@ -82,16 +102,30 @@ pub fn invent(number: u32) -> Ocean {
     islands: invent_islands(edit rng, route),
   }
 
-  Ocean { number, chart, weather: invent_weather(edit rng, miles + spare_miles) }
+  weather = invent_weather(edit rng, miles + spare_miles)
+  prove plane.squared_distance(chart.start, chart.estuary) <= (miles + 2) * (miles + 2) by {
+    plane.steps_end_near(course, 0, u16(miles))
+    prove plane.step(course, 0) == plane.nowhere
+  }
+
+  proof plane.squares_keep_order(miles + 2, miles_into_wind(weather) - 38)
+  Ocean { number, chart, weather }
 }
 
 fn invent_mainland(edit rng: Rng, route: Route) -> List<Headland> {
+  proved require 0 <= route.miles <= 1000
+  claim result.size == 9 and result[4].covers(route.at(route.miles, 0))
+
   var mainland = List<Headland>()
   for place in -4..=4 {
+    invariant mainland.size == place + 4
+    invariant if place > 0 { mainland[4].covers(route.at(route.miles, 0)) }
+
     radius = rng.between(90, 130)
 
     // The middle headland reaches just past the estuary, so that rounding can't put that at sea.
     setback = if place == 0 { -3 } else { rng.between(-15, 35) }
+    proof plane.steps_end_near(route.course, u16(route.miles), u16(route.miles + radius - 3))
     mainland.push(Headland {
       center: route.at(route.miles + setback + radius, 110 * place),
       radius,
@@ -114,6 +148,8 @@ fn invent_islands(edit rng: Rng, route: Route) -> List<Island> {
 // Makes enough weather to cover `miles` even if every wind is dead ahead. The numbers are round
 // ones, since they'll be worked in someone's head.
 fn invent_weather(edit rng: Rng, miles: Int) -> List<Spell> {
+  claim miles_into_wind(result) >= miles
+
   var weather = List<Spell>(), from = 10 * rng.below(36), sure_miles = 0
   while sure_miles < miles {
     wind = Wind { from, knots: 2 * rng.between(3, 9) }

@@ -1,5 +1,6 @@
 // The ocean is a flat grid of whole nautical miles, and a bearing is whole degrees clockwise from
 // north. Whole numbers make a track exactly the sum of its legs.
+part proofs/plane
 
 pub type Bearing = Int where 0 <= it < 360
 
@@ -61,7 +62,14 @@ pub fn turned(bearing: Bearing, degrees: i32) -> Bearing { (bearing + degrees).f
 const sine_scale = 1_000_000
 
 type Sine = Int where -sine_scale <= it <= sine_scale
-type Sines = List<Sine> where it.size == 360
+
+type Sines = List<Sine>
+  where it.size == 360 and every i in 0..360 { is_unit(it[i], it[(i + 90) % 360]) }
+
+// A sine and its cosine make a step of length 1, or longer by a millionth at most.
+fn is_unit(sine: Sine, cosine: Sine) -> Bool {
+  sine * sine + cosine * cosine <= sine_scale * (sine_scale + 2)
+}
 
 const sines: Sines = List.filled_by(360, degrees => scaled_sine(degrees))
 

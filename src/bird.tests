@@ -1,3 +1,4 @@
+import ./pilot
 import ./samples { at, calm, strait, westerly }
 
 fn after(headings: [Bearing]) -> Bird {
@@ -53,22 +54,13 @@ test "each minute is flown in the wind that was forecast for it" (
   expect flown == forecast[..bird.minutes_flown()]
 }
 
-// Solves the wind triangle, so that the bird moves straight toward the estuary.
-fn best_heading(bird: Bird) -> Bearing {
-  wind = bird.ahead[0].wind
-  course = bird.sea.chart.estuary.minus(bird.position()).bearing() else panic("it has landed")
-  crosswind = F64(wind.knots) * F64(wind.from - course).to_radians().sin()
-  correction = (crosswind / F64(airspeed_knots)).asin().to_degrees().round()
-  plane.turned(course, i32(correction.to_int() else panic("the wind is faster than the bird")))
-}
-
 test "a good navigator crosses every ocean, and seldom sights an island" {
   var legs = 0, sightings = 0
   for number in 0..1000 {
     var bird = Bird.new(ocean.invent(u32(number)))
     while not bird.has_landed() {
       expect not bird.ahead.is_empty()
-      bird.fly(best_heading(bird))
+      bird.fly(pilot.best_heading(bird))
       legs += 1
       if bird.island_in_sight() is not none { sightings += 1 }
     }

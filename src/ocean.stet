@@ -1,6 +1,7 @@
 // An invented ocean: its chart, and the winds that will blow over it. The same number always gives
 // the same ocean.
 import random { Rng }
+import ./pilot
 import ./plane { Bearing, Miles }
 
 pub const airspeed_knots = 30
@@ -82,6 +83,17 @@ spec fn miles_into_wind(weather: [Spell]) -> Int {
 }
 
 pub fn invent(number: u32) -> Ocean {
+  // Rounding takes a little of the bird's spare strength on each leg, and no proof limits how much.
+  // So each ocean is flown before it's given out, which takes about 10 microseconds.
+  claim pilot.can_cross(result)
+  claim result == draw(number)
+
+  sea = draw(number)
+  if not pilot.can_cross(sea) { panic("ocean {number} can't be crossed") }
+  sea
+}
+
+fn draw(number: u32) -> Ocean {
   claim result.number == number
 
   // The estuary is land, and the bird has the strength for 38 miles beyond it, however the winds

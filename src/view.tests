@@ -116,6 +116,7 @@ test "no cell of the screen depends on where the bird is, or on a wind that isn'
   winds: [Wind; 3],
   turns: [Turn; 8],
 ) {
+  set_time_limit(120s)
   sea = ocean.invent(number)
   var other_sea = copy sea
   for index in 0..sea.weather.size { other_sea.weather[index].wind = winds[index % 3] }
@@ -144,4 +145,31 @@ test "nothing is given away in sight of an island or land, until the estimate is
   }
 
   expect differences == [keys_to_sighting.size, keys.size]
+}
+
+// Steers for the estuary as the screen gives it, or toward the coast when the screen says to.
+fn calculated_heading(screen: Str) -> F64 {
+  is_ashore = screen.contains("No land yet")
+  course = number_after(screen.replace("°.", "°,"), if is_ashore { "toward" } else { "from there" })
+  crosswind = number_after(screen, "Wind", skip: 1)
+    * (number_after(screen, "Wind") - course).to_radians().sin()
+  correction = (crosswind / number_after(screen, "Airspeed")).asin().to_degrees()
+  (course + correction + 360.0).round() % 360.0
+}
+
+test "a student with a calculator makes landfall on any ocean, from the screen alone" (
+  number: u32,
+  takes_fixes: Bool,
+) {
+  var player = Player.new(ocean.invent(number))
+  var screen = player.press("")
+  while not screen.contains("study the leg") {
+    heading = calculated_heading(screen)
+    screen = player.press(calculated_estimate(player.press("{heading}\r"), heading))
+    if screen.contains("take the fix") {
+      screen = player.press(if takes_fixes { "\r" } else { "k" })
+    }
+  }
+
+  expect screen.contains("Landfall")
 }

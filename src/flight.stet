@@ -45,6 +45,18 @@ pub type Flight { bird: Bird, pub readonly log: List<Entry>, may_take_fix: Bool 
 
   claim if @may_take_fix { 0 < @log.size == @bird.legs.size }
 
+  // Only steering moves the bird, and nothing changes its ocean or a leg that it has flown.
+  claim every method except [steer] { @bird == old @bird }
+  claim every method {
+    @bird.sea == old @bird.sea and (old @bird.legs).is_prefix_of(@bird.legs)
+  }
+
+  // An estimate stays as it was typed, unless the student takes it back.
+  claim every method except [retract_estimate] {
+    (old @log).size <= @log.size
+      and every i, entry in old @log { @log[i].estimate == entry.estimate }
+  }
+
 pub fn Flight.new(take sea: Ocean) -> Flight { Flight { bird: Bird.new(sea), log: [] } }
 
 // Returns a new attempt at the same ocean.

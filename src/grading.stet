@@ -139,8 +139,8 @@ fn distance_share(miles: Int, reckoned: Miles, intended: Miles) -> Int {
   whole = 2 * miles * (a_squared + b_squared)
   both_lengths = root_rounded_up(i128(16) * miles * miles * a_squared * b_squared)
   share = (whole - both_lengths + gap_squared).floor_div(2 * gap_squared)
-  proof plane.squares_keep_order(both_lengths, whole - (2 * share - 1) * gap_squared)
-  proof plane.squares_keep_order(whole - (2 * share + 1) * gap_squared, both_lengths - 1)
+  proof squares_keep_order(both_lengths, whole - (2 * share - 1) * gap_squared)
+  proof squares_keep_order(whole - (2 * share + 1) * gap_squared, both_lengths - 1)
   share
 }
 
@@ -158,4 +158,8 @@ fn root_rounded_up(square: i128) -> Int {
   }
 
   low
+}
+
+proof fn squares_keep_order(smaller: Int, larger: Int) {
+  claim if 0 <= smaller <= larger { smaller * smaller <= larger * larger }
 }

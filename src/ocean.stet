@@ -117,10 +117,8 @@ fn draw(number: u32) -> Ocean {
   weather = invent_weather(edit rng, miles + spare_miles)
   prove plane.squared_distance(chart.start, chart.estuary) <= (miles + 2) * (miles + 2) by {
     plane.steps_end_near(course, 0, u16(miles))
-    prove plane.step(course, 0) == plane.nowhere
   }
 
-  proof plane.squares_keep_order(miles + 2, miles_into_wind(weather) - 38)
   Ocean { number, chart, weather }
 }
 

@@ -25,8 +25,6 @@ proof fn square_is_near(rounded: Int, miles: Int, sine: Sine) {
 
   error = rounded * sine_scale - miles * sine
   prove error * error <= sine_scale * sine_scale
-  prove error * sine <= sine_scale * sine_scale
-  prove miles * (error * sine) <= miles * sine_scale * sine_scale
 }
 
 // The table's own error adds less still.
@@ -35,16 +33,4 @@ proof fn scaled_unit_is_near(miles: Int, sine: Sine, cosine: Sine) {
 
   claim miles * miles * (sine * sine + cosine * cosine)
     <= (miles * miles + 2) * sine_scale * sine_scale
-
-  prove miles * miles <= 1_000_000
-
-  products_keep_order(miles * miles, sine * sine + cosine * cosine, sine_scale * (sine_scale + 2))
-}
-
-proof fn products_keep_order(factor: Int, smaller: Int, larger: Int) {
-  claim if factor >= 0 and smaller <= larger { factor * smaller <= factor * larger }
-}
-
-pub proof fn squares_keep_order(smaller: Int, larger: Int) {
-  claim if 0 <= smaller <= larger { smaller * smaller <= larger * larger }
 }

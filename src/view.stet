@@ -2,6 +2,7 @@
 import extra/term_ui as ui
 import extra/tui
 import ./app { App }
+import ./bird { Bird }
 import ./cockpit
 import ./debrief
 import ./flight { Flight }
@@ -18,7 +19,17 @@ pub fn show(edit app: App) {
   // drift comes from `travel`, which a flight needs to move the bird, and the help for its table.
   claim never uses plane.travel except [debrief.show, study.show, Flight.steer, help.show]
 
-  // Nor may another screen get at the winds to come, by making the ocean again.
+  // No screen asks where the bird is, except through the calls whose claims say what they give
+  // away.
+  claim never uses Bird.position except [
+    Flight.stage,
+    Flight.can_retract,
+    Flight.steer,
+    Flight.take_fix,
+    ocean.invent,
+  ]
+
+  // Only the debrief may get at the winds to come, by making the ocean again.
   claim never uses ocean.invent except [debrief.show]
   claim never uses Flight.restarted except [debrief.show]
 

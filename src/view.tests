@@ -107,7 +107,17 @@ fn may_look_different(one: Flight, other: Flight) -> Bool {
 }
 
 // A heading is given as a turn from the direct course, so that many flights near an island or land.
-type Turn { degrees: i8, east: i16, north: i16, aside: u8 }
+// An estimate is the first bird's true position, with or without a slip.
+type Turn { degrees: i8, slip: (i16, i16)?, aside: u8 }
+
+// Presses the keys for both students, and expects the same screen. Returns false if the two may
+// differ.
+fn compare_after(keys: Str, edit one: Player, edit other: Player) -> Bool {
+  (seen, other_seen) = (one.seen_after(keys), other.seen_after(keys))
+  if may_look_different(one.app.flight, other.app.flight) { return false }
+  expect seen == other_seen
+  true
+}
 
 // Two birds cross one chart in different winds, so they're in different places and earn different
 // grades, while their students press the same keys.
@@ -121,14 +131,19 @@ test "no cell of the screen depends on where the bird is, or on a wind that isn'
   var other_sea = copy sea
   for index in 0..sea.weather.size { other_sea.weather[index].wind = winds[index % 3] }
   course = sea.chart.estuary.minus(sea.chart.start).bearing() else panic("the route has a length")
-  var one = Player.new(sea), other = Player.new(other_sea)
+  var one = Player.new(sea), other = Player.new(other_sea), truth = sea.chart.start
   for turn in turns {
-    estimate = "{turn.east}\r{turn.north}"
+    for keys in ["{plane.turned(course, turn.degrees / 4)}", "\r"] {
+      if not compare_after(keys, edit one, edit other) { return }
+    }
+
+    :reckoning(leg, _) = one.app.flight.stage() else panic("an estimate follows a heading")
+    truth = truth.plus(leg.ground_run())
+    (east, north) = turn.slip else (0, 0)
+    estimate = "{truth.east + east}\r{truth.north + north}"
     (open, close) = [("?", "?"), ("q", "n"), ("u", "{estimate}\r"), ("\r", "\x7f")][turn.aside % 4]
-    for keys in ["{plane.turned(course, turn.degrees / 4)}", "\r", estimate, "\r", open, close] {
-      (seen, other_seen) = (one.seen_after(keys), other.seen_after(keys))
-      if may_look_different(one.app.flight, other.app.flight) { return }
-      expect seen == other_seen
+    for keys in [estimate, "\r", open, close] {
+      if not compare_after(keys, edit one, edit other) { return }
     }
   }
 }

@@ -17,7 +17,8 @@
    the nearest mile, and a right answer costs nothing.
 5. The true track stays hidden until the flight is over, except at an island that's really in sight.
 6. Every flight ends, and every ocean can be crossed by someone who reckons well.
-7. A number that I type with a decimal point is never flown or logged as another number.
+7. The number that a field shows is the one that's flown or logged. One that I type with a decimal
+   point is never flown or logged as another number.
 
 ## Other rules
 - The ocean is a flat grid. A leg's air run and its drift are each rounded to whole miles east and
@@ -37,7 +38,8 @@
 - The cause of an error is inferred from the estimate alone, so a slip that happens to look like
   another is taken for it.
 - Wind that's left out or reversed is forgotten wind. It's blamed only if that explains at least half
-  of the miss, and is charged the miles that getting it right would have saved.
+  of the miss, and is charged the miles that getting it right would have saved. If both slips explain
+  as much, the wind is taken to be left out.
 - The rest of a miss is shared between distance and direction by the law of cosines. If the student's
   run has length a, the run it's compared with has length b, and their ends are g apart, none of
   these rounded, distance gets the rest times (a − b)² / g², to the nearest mile. An exact half goes
@@ -45,6 +47,7 @@
 - A flight's total is the sum of its legs' misses. The final gap can be smaller, since misses cancel.
 - A flight with no miss is "Flawless". If its worst leg misses by exactly 1 nm, the debrief says
   "Within rounding on every leg.", whatever the total, and still lists and totals the miles. If any
-  leg misses by 2 nm or more, it gives advice on the cause with the largest total.
+  leg misses by 2 nm or more, it gives advice on the cause with the largest total. A tie goes to
+  wind, and then to direction.
 - If the reckoning is ashore and the bird isn't, the student is told which way the coast lies.
 - Nothing is saved, so `q` asks before it abandons a flight.

@@ -27,30 +27,75 @@ The bird flies at 30 knots, and a wind is named for where it blows from. So 120 
 060° is 52 miles east and 30 north, and a wind from 000° at 10 knots adds 20 miles south.
 
 ## What's proved
+A proof covers every call that returns. That none panics is only tested.
+
+**The track**
 - The true track is the sum of its legs, each flown on the heading you typed in the wind you were
   given. No estimate or fix moves the bird.
+- A leg's air run and its drift are each right to half a mile east and north, by a table of sines.
+  The table itself is tested, at every degree.
+- A leg ends at the first lookout that finds land or a new island, or else when its wind does.
+- The legs' minutes are exactly the time flown. With the time left, they're exactly the time that
+  you started with, and every leg uses some up. One that's cut short hands on the rest, in its wind.
+
+**What you type**
+- A digit goes on the end of its field unless that's full, and changes no other field.
+- Enter flies or logs exactly the number that the fields spell, with 360 as north. It accepts every
+  whole number that's in range, and nothing else steers or logs.
+- While a field holds a decimal point, Enter flies and logs nothing, and keeps what was typed.
+- An estimate stays as it was logged unless you take it back, which you can't at an island or at the
+  end.
+
+That each key reaches the form, and that a field is drawn as the form holds it, is only tested.
+
+**The grade**
 - Each leg is graded from where you believed it began. Its error is only what it added to the gap
   between your belief and the truth, so nothing is charged twice.
-- The legs' minutes are exactly the time flown. With the time left, they're exactly the time that
-  you started with, and every leg uses some up.
-- On each leg the three causes add up exactly to the miss, which is zero only for the right answer.
-- What's left of a leg's miss after the wind's charge is shared between distance and direction by
-  the law of cosines, to the nearest mile.
-- The flight gives out its track only once it has ended and your last estimate is in. Before that it
-  gives the bird's position only within sight of an island, and a fix is the true position.
-- While a field holds a decimal point, the form refuses Enter and keeps what was typed. That a typed
-  point gets into its field is only tested.
+- On each leg the three causes add up exactly to the miss, which is the error's length to the nearest
+  mile, and is zero only for the right answer.
+- The wind is blamed exactly when leaving it out or reversing it explains half of the miss or more,
+  and is charged the miles that getting it right would have saved.
+- What's left of the miss is shared between distance and direction by the law of cosines, to the
+  nearest mile.
+- A flight's total, and each cause's, is the sum of its legs', and its worst miss is its worst leg's.
+- The debrief chooses praise for no miss, "within rounding" for a worst miss of 1 nm, and otherwise
+  advice on the cause with the largest total.
+
+That the screens draw these numbers and words in the right places is only tested.
+
+**What's hidden**
+- The flight's stage gives out its track only once it has ended and your last estimate is in. Before
+  that it gives the bird's position only within sight of an island, and a fix is the true position.
+- The debrief and the study screen are shown only once the flight is over. No other screen can call
+  code that grades a leg, works out a run or a drift, or makes the ocean again, apart from flying
+  your heading and drawing the help's table. Screens are given the chart, and not the weather.
+
+This stops at which code is called. The track follows from the log, so a screen that did its own
+trigonometry could still show it. That none does is only tested, by comparing every cell of two
+flights that have the same keys and different winds.
+
+**The oceans**
+- In every ocean the estuary is land, and the bird has the strength for 38 miles beyond it, even with
+  every wind dead ahead.
+
+This leaves out what's lost to rounding on each leg, so it doesn't prove landfall.
+
+## What's checked as it runs
+- That an ocean can be crossed. A faultless pilot flies each one before you're given it, and the
+  program would panic if it fell short. Tests try 300,000 numbers, the strongest wind dead ahead, and
+  a student who has only the screen and a calculator.
+- That no cause's charge is negative.
+- That the form asks for what the flight is waiting for.
 
 ## What's only tested
-- The trigonometry and rounding that turn a leg into miles, and the minute at which land or an
-  island cuts a leg short.
-- Whether the wind is blamed and for how much, and the totals for a whole flight. That no cause is
-  negative is also checked on every call.
-- The debrief's advice, and that exact work gets none, which is tried on a hundred oceans.
-- That an ocean can be crossed, which is tried on a thousand of them.
-- The keys and all that's drawn, including that the screen gives nothing away over open sea.
+Besides what's named above:
+- Which way an exact half mile rounds, and the bearings that are shown.
+- That exact work gets no advice, which is tried on a hundred oceans.
+- That the start and the islands are at sea.
+- The other keys, and all that's drawn.
 
 ## The code
 In src/, `bird` flies the true track, `grading` grades a leg, and `flight` keeps the student's log
-beside them. `ocean` invents the chart and the weather, and `plane` is the geometry. `view` chooses
+beside them. `ocean` invents the chart and the weather, `pilot` checks that they can be crossed, and
+`plane` is the geometry. `form` holds what's typed, and `app` hands it to the flight. `view` chooses
 among the screens, which are `cockpit`, `debrief`, `study` and `help`. NOTES.md has the finer rules.

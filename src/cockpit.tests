@@ -172,3 +172,21 @@ test "any heading and estimate go from the keys to the log unchanged" (
   row = "1  {heading.zero_pad(3)} 270/10  120{right(east, 6)}{right(north, 6)}"
   expect screen_after("{heading}\r{east}\r{north}\r").contains(row)
 }
+
+test "a mistyped heading isn't flown as another" {
+  keys = each("-90", "22,5", "2270", "1o0", "2u0", "9 0")
+  screen = screen_after("{keys}\r")
+  expect screen.contains("flown 0h00") and screen.contains("Type a heading from 0 to 360.")
+  expect screen.contains("Heading      {keys}_")
+}
+
+test "zeros in front don't change a heading" {
+  expect screen_after("0090\r").contains("Heading      090°")
+}
+
+test "a mistyped estimate isn't logged as another" {
+  keys = each("45W", "45-", "139+144", "10000", "-10000", "999999999999999999")
+  var player = Player.new(samples.strait())
+  screen = player.press("0\r{keys}\t160\r\r")
+  expect player.app.flight.log.is_empty() and screen.contains("East         {keys}_")
+}

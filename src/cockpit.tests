@@ -190,3 +190,48 @@ test "a mistyped estimate isn't logged as another" {
   screen = player.press("0\r{keys}\t160\r\r")
   expect player.app.flight.log.is_empty() and screen.contains("East         {keys}_")
 }
+
+// Any digits, with or without another character anywhere among them.
+type Printable = u8 where ' ' <= it <= '~'
+type Typing { before: Digits, stray: Printable?, after: Digits }
+
+// A character that's in `commands` has a job of its own, so another is typed in its place.
+fn Typing.keys(self, commands: Str) -> Text {
+  stray = @stray.map(byte => if commands.bytes.has(byte) { "°" } else { "{Char(byte)}" }) else ""
+  typed(@before) + stray + typed(@after)
+}
+
+test "the heading that's flown is the one that the keys spell, or none is" (typing: Typing) {
+  keys = typing.keys(commands: "?q")
+  var player = Player.new(samples.strait())
+  _ = player.press("{keys}\r")
+  if keys.trim().to_int() is some(degrees) and 0 <= degrees <= 360 {
+    expect player.app.flight.stage() is :reckoning(leg, _) and leg.heading == degrees % 360
+  } else {
+    expect player.app.flight.minutes_flown() == 0 and player.app.refusal is not none
+  }
+}
+
+test "the miles that are logged are the ones that the keys spell, or none are" (typing: Typing) {
+  keys = typing.keys(commands: "?q, ")
+  is_east = each(true, false)
+  var player = Player.new(samples.strait())
+  _ = player.press(if is_east { "0\r\t7\t{keys}\r\r" } else { "0\r7\r{keys}\r" })
+  logged = player.app.flight.log.map(entry => entry.estimate)
+  if keys.trim().to_int() is some(miles) and -9999 <= miles <= 9999 {
+    expect logged == [if is_east { samples.at(miles, 7) } else { samples.at(7, miles) }]
+  } else {
+    expect logged.is_empty() and player.app.refusal is not none
+  }
+}
+
+test "every character that isn't a command shows in its field, and Backspace erases it" {
+  (before, title) = each(("", "Heading"), ("0\r", "East"), ("0\r7\r", "North"))
+  var player = Player.new(samples.strait())
+  screen = player.press("{before}1")
+  for byte in u8('!')..=u8('~') {
+    if byte is '?' | 'q' | ',' { continue }
+    expect player.press("{Char(byte)}").contains("{title.pad_end(12)} 1{Char(byte)}_")
+    expect player.press("\x7f") == screen
+  }
+}

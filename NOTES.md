@@ -5,8 +5,6 @@
   that a sighting cuts short hands the rest of its minutes to the next leg, so none is lost.
 - **What if the bird never finds land?** The spec doesn't say. Here its strength runs out with the
   last wind, and the debrief is shown all the same.
-- **Should other stray keys in a heading be refused, as a point is?** They're ignored, so `-90` flies
-  090°, and `22,5` flies 225°. In an estimate, a comma switches between East and North.
 
 ## Rules that must always hold
 1. Where my bird really goes depends only on the winds I was told and the headings I typed. No
@@ -17,8 +15,8 @@
    the nearest mile, and a right answer costs nothing.
 5. The true track stays hidden until the flight is over, except at an island that's really in sight.
 6. Every flight ends, and every ocean can be crossed by someone who reckons well.
-7. The number that a field shows is the one that's flown or logged. One that I type with a decimal
-   point is never flown or logged as another number.
+7. The number that I type is the one that's flown or logged. One with a decimal point, a stray
+   character or a digit too many is never flown or logged as another number.
 
 ## Other rules
 - The ocean is a flat grid. A leg's air run and its drift are each rounded to whole miles east and
@@ -31,9 +29,10 @@
 - An estimate can be retyped until the next heading is flown, but not at an island or at the end.
 - A student who notices an old slip and jumps back to the right position is charged for that jump,
   since every leg is graded from the position that was logged before it.
-- An estimate is whole miles, from -9999 to 9999 each way. A digit that doesn't fit is ignored.
-- A decimal point shows in its field, even a full one, and Backspace erases it. A field holds one at
-  most, and it doesn't count as a digit. While any field holds one, Enter only warns "Type a whole
+- An estimate is whole miles, from -9999 to 9999 each way. A number may have a sign, zeros in front
+  and spaces around it.
+- Every character that isn't a command at the time shows in its field, and Backspace erases it.
+- A field holds one decimal point at most. While any field holds one, Enter only warns "Type a whole
   number.", and what was typed stays.
 - The cause of an error is inferred from the estimate alone, so a slip that happens to look like
   another is taken for it.

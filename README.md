@@ -21,7 +21,7 @@ It needs a terminal of 80 by 24 or more, with a font that has braille dots.
 | After the flight | Up and Down choose a leg, and Enter studies it. `r` flies again, and `n` starts the next ocean |
 | At any time | `?` shows the method and a table of bearings, and `q` quits |
 
-Headings and miles are whole numbers, and Enter refuses one that has a decimal point.
+Headings and miles are whole numbers, and Enter refuses anything else, such as `22.5` or `45W`.
 
 The bird flies at 30 knots, and a wind is named for where it blows from. So 120 minutes on heading
 060° is 52 miles east and 30 north, and a wind from 000° at 10 knots adds 20 miles south.
@@ -39,7 +39,7 @@ A proof covers every call that returns. That none panics is only tested.
   you started with, and every leg uses some up. One that's cut short hands on the rest, in its wind.
 
 **What you type**
-- A digit goes on the end of its field unless that's full, and changes no other field.
+- A character goes on the end of its field unless it's a second point, and changes no other field.
 - Enter flies or logs exactly the number that the fields spell, with 360 as north. It accepts every
   whole number that's in range, and nothing else steers or logs.
 - While a field holds a decimal point, Enter flies and logs nothing, and keeps what was typed.

@@ -128,26 +128,24 @@ fn prompt(app: App, text: Str) {
 }
 
 fn form_keys(edit app: App, enter_help: Str) {
-  // Nothing goes in a field unless its own key was pressed.
-  claim before Form.type_digit(_, digit) {
-    last ui.is_pressed(key) returned true and key == :char(digit)
-  }
-
-  claim before Form.type_minus(_) { last ui.is_pressed(key) returned true and key == :char('-') }
-  claim before Form.type_point(_) { last ui.is_pressed(key) returned true and key == :char('.') }
-
-  for digit in "0123456789".chars {
-    if ui.is_pressed(:char(digit)) { app.form.type_digit(digit) }
-  }
-
-  if ui.is_pressed(:char('-')) { app.form.type_minus() }
-  if ui.is_pressed(:char('.')) { app.form.type_point() }
   if ui.is_pressed(:backspace) { app.form.erase() }
   for key in [tui.Key.tab, :up, :down, :char(' '), :char(',')] {
-    if ui.is_pressed(key) { app.form.switch_field() }
+    if app.form.focus is not :heading and ui.is_pressed(key) { app.form.switch_field() }
   }
 
   if ui.is_pressed(:enter, help: enter_help) { app.enter() }
+}
+
+// Returns false if the event isn't a character.
+pub fn type_into(edit form: Form, event: tui.Event) -> Bool {
+  // Each character is typed once, and nothing else is.
+  claim if event is :key(:char(character), :plain) { Form.type_char(_, character) called }
+  claim Form.type_char.calls.size <= 1
+  claim before Form.type_char(_, typed) { event == :key(:char(typed), :plain) }
+
+  :key(:char(character), :plain) = event else return false
+  form.type_char(character)
+  true
 }
 
 fn log(flight: Flight) {

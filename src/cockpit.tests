@@ -40,13 +40,13 @@ test "a fix can be taken or left" {
 test "a mistyped estimate can be typed again, until the next heading is flown" {
   expect screen_after("0\r1200\r160\ru") == screen_after("0\r")
   expect screen_after("0\r1200\r160\r45u120\r160\r") == screen_after("0\r120\r160\r")
-  expect screen_after("0\r1200\r160\r0\ru") == screen_after("0\r1200\r160\r0\r")
-  expect screen_after("u") == screen_after("")
+  expect screen_after("0\r1200\r160\r0\ru\x7f") == screen_after("0\r1200\r160\r0\r")
+  expect screen_after("u\x7f") == screen_after("")
 }
 
 test "an estimate stands once the truth has been shown" {
   keys = each(keys_to_sighting, keys_to_sighting + "k", keys_to_sighting + "\r", keys_to_landfall)
-  expect screen_after(keys + "u") == screen_after(keys)
+  expect screen_after(keys + "u\x7f") == screen_after(keys)
 }
 
 test "a student who reckons that they're ashore is told to press on" {
@@ -74,7 +74,7 @@ test "a field holds one point at most" {
   expect screen_after("0\r1.\t2.").contains("North        2._")
 }
 
-// These run past the end of every field.
+// These run past the range of every field.
 type Digit = u8 where it <= 9
 type Digits = List<Digit> where it.size <= 5
 
@@ -106,14 +106,12 @@ test "no number with a point is flown or logged, and erasing the point leaves it
   expect player.app.flight == unpointed.flight and player.app.form == pointed
   expect screen.contains("Type a whole number.")
 
-  // The point takes no digit's place, and shows even if the field is full.
-  fitting = fraction.first_items(max(which.max_digits - whole.size, 0))
-  expect screen.contains(" {sign}{typed(whole.first_items(which.max_digits))}.{typed(fitting)}")
-  _ = player.press(tab + "\x7f".repeat(fitting.size + 1))
+  expect screen.contains(" {sign}{typed(whole)}.{typed(fraction)}")
+  _ = player.press(tab + "\x7f".repeat(fraction.size + 1))
   expect player.app == unpointed
 }
 
-// These are the keys that edit a field or leave it, and two that do nothing.
+// These are the keys that edit a field or leave it.
 type FormKey = digit(Digit) | minus | point | erase | tab | letter | plus
 type FormKeys = List<FormKey> where it.size <= 16
 
@@ -139,7 +137,7 @@ test "whatever is typed, the heading on the screen is the one that's flown" (key
   var player = Player.new(samples.strait())
   degrees = shown(player.press(keys.map(key => key.text()).join("")), :heading).to_int()
   _ = player.press("\r")
-  if degrees is some(heading) and heading <= 360 {
+  if degrees is some(heading) and 0 <= heading <= 360 {
     expect player.app.flight.stage() is :reckoning(leg, _) and leg.heading == heading % 360
   } else {
     expect player.app.flight.minutes_flown() == 0
@@ -154,7 +152,8 @@ test "whatever is typed, the estimate on the screen is the one that's logged" (
   screen = player.press("0\r" + (east_keys + [:tab] + north_keys).map(key => key.text()).join(""))
   _ = player.press(if player.app.form.focus is :east { "\r\r" } else { "\r" })
   logged = player.app.flight.log.map(entry => entry.estimate)
-  if (shown(screen, :east).to_int(), shown(screen, :north).to_int()) is (some(east), some(north)) {
+  if (shown(screen, :east).to_int(), shown(screen, :north).to_int()) is (some(east), some(north))
+      and max(east.abs(), north.abs()) <= 9999 {
     expect logged == [samples.at(east, north)]
   } else {
     expect logged.is_empty()

@@ -1,16 +1,18 @@
 // The numbers that the student is typing, a key at a time.
 import ./plane { Bearing, Miles }
 
-// Four digits reach well past anywhere that the bird can.
-pub table Field | title: Str | max_digits: Int {
-  heading       | "Heading"  | 3
-  east          | "East"     | 4
-  north         | "North"    | 4
+// This is well past anywhere that the bird can reach.
+type Coordinate = Int where -9999 <= it <= 9999
+
+pub table Field | title: Str {
+  heading       | "Heading"
+  east          | "East"
+  north         | "North"
 }
 
 pub table Refusal | message: Str {
   no_heading      | "Type a heading from 0 to 360."
-  no_position     | "Type a number of miles."
+  no_position     | "Type miles from -9999 to 9999."
   not_whole       | "Type a whole number."
 }
 
@@ -30,31 +32,13 @@ spec fn is_typed(before: Form, added: [u8], after: Form) -> Bool {
   }
 }
 
-pub fn Form.type_digit(edit self, digit: Char) {
-  require digit.is_digit()
+// A field takes even what Enter will refuse, since dropping a character could leave another number.
+pub fn Form.type_char(edit self, character: Char) {
+  spec is_second_point = character == '.' and (old self).text(old @focus).has('.')
+  claim is_typed(old self, if is_second_point { [] } else { "{character}".bytes }, self)
 
-  // The digit goes at the end of its field, unless that's full.
-  spec digits = (old self).text(old @focus).bytes.count(byte => '0' <= byte <= '9')
-  spec has_room = digits < if old @focus is :heading { 3 } else { 4 }
-  claim is_typed(old self, if has_room { [u8(Int(digit))] } else { [] }, self)
-
-  if @text(@focus).bytes.count(byte => byte.is_digit()) < @focus.max_digits {
-    @typed[Int(@focus)].push_char(digit)
-  }
-}
-
-pub fn Form.type_minus(edit self) {
-  spec starts_miles = old @focus is not :heading and (old self).text(old @focus).is_empty()
-  claim is_typed(old self, if starts_miles { ['-'] } else { [] }, self)
-
-  if @focus is not :heading and @text(@focus).is_empty() { @typed[Int(@focus)].push('-') }
-}
-
-// Even a full field takes a point, or Enter would accept what's there as a whole number.
-pub fn Form.type_point(edit self) {
-  claim is_typed(old self, if (old self).text(@focus).has('.') { [] } else { ['.'] }, self)
-
-  if not @text(@focus).has('.') { @typed[Int(@focus)].push('.') }
+  if character == '.' and @text(@focus).has('.') { return }
+  @typed[Int(@focus)].push_char(character)
 }
 
 pub fn Form.erase(edit self) {
@@ -81,14 +65,18 @@ pub fn Form.switch_field(edit self) {
   }
 }
 
+fn Form.number(self, field: Field) -> Int? { @text(field).trim().to_int() }
+
 // Navigators write north as 360 as often as 000.
 pub fn Form.heading(self) -> Bearing? {
-  degrees = try @text(:heading).to_int()
+  degrees = try @number(:heading)
   Bearing.of(if degrees == 360 { 0 } else { degrees })
 }
 
+fn Form.coordinate(self, field: Field) -> Coordinate? { Coordinate.of(try @number(field)) }
+
 pub fn Form.estimate(self) -> Miles? {
-  Miles { east: try @text(:east).to_int(), north: try @text(:north).to_int() }
+  Miles { east: try @coordinate(:east), north: try @coordinate(:north) }
 }
 
 pub type Answer = heading(Bearing) | estimate(Miles) | unfinished
@@ -96,15 +84,17 @@ pub type Answer = heading(Bearing) | estimate(Miles) | unfinished
 // What the form offers, by the numbers that its fields spell in decimal.
 pub spec fn Form.offers_heading(self, heading: Int) -> Bool {
   @focus is :heading
-    and parsed_int(@text(:heading)) is some(degrees)
+    and parsed_int(@text(:heading).trim()) is some(degrees)
     and 0 <= degrees <= 360
     and heading == degrees % 360
 }
 
 pub spec fn Form.offers_estimate(self, estimate: Miles) -> Bool {
   @focus is :north
-    and parsed_int(@text(:east)) == estimate.east
-    and parsed_int(@text(:north)) == estimate.north
+    and parsed_int(@text(:east).trim()) == estimate.east
+    and parsed_int(@text(:north).trim()) == estimate.north
+    and estimate.east.abs() <= 9999
+    and estimate.north.abs() <= 9999
 }
 
 pub spec fn Form.has_point(self) -> Bool {
@@ -142,7 +132,7 @@ pub fn Form.enter(edit self) -> Answer {
 
   if @typed.any(text => text.has('.')) { fail Refusal.not_whole }
   if @focus is :heading { return :heading(@heading() else fail Refusal.no_heading) }
-  if @text(@focus).to_int() is none { fail Refusal.no_position }
+  if @coordinate(@focus) is none { fail Refusal.no_position }
   if @focus is :north and @estimate() is some(position) { return :estimate(position) }
   @switch_field()
   :unfinished

@@ -5,10 +5,9 @@ fn Form.after(take self, keys: Str) -> Form {
   var form = self
   for key in keys.chars {
     match key {
-      '-' => form.type_minus()
       '<' => form.erase()
       '>' => form.switch_field()
-      else => form.type_digit(key)
+      else => form.type_char(key)
     }
   }
 
@@ -30,10 +29,14 @@ test "a heading is from 0 to 360" {
   expect heading_after(each("", "-", "361", "999")) fails :no_heading
 }
 
-test "a field takes only so many digits, and a minus only at its start" {
-  expect Form.for_heading().after("-12345").text(:heading) == "123"
-  expect Form.for_estimate().after("--1-2345").text(:east) == "-1234"
+test "a field keeps extra digits and signs, for Enter to refuse" {
+  expect Form.for_heading().after("-12345").text(:heading) == "-12345"
+  var form = Form.for_estimate().after("--1-2345")
+  expect form.text(:east) == "--1-2345"
+  expect form.enter() fails :no_position
 }
+
+test "spaces around a number don't matter" { expect heading_after(" 90 ") == :heading(90) }
 
 test "Enter moves from East to North, and then gives the estimate" {
   var form = Form.for_estimate().after("-12")

@@ -53,6 +53,12 @@ pub fn show(edit app: App) {
 
   if ui.is_pressed(:char('?'), help: "how to reckon") { app.dialog = :help }
   if ui.is_pressed(:char('q'), help: "quit") { ask_to_quit(edit app) }
+
+  // The form takes any character, so it has to come after the commands.
+  if app.flight.stage() is :steering(_) | :reckoning(..) {
+    ui.on_event(event => cockpit.type_into(edit app.form, event))
+  }
+
   ui.key_help()
   match app.dialog {
     some(:help) => help_dialog(edit app)

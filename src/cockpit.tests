@@ -234,3 +234,12 @@ test "every character that isn't a command shows in its field, and Backspace era
     expect player.press("\x7f") == screen
   }
 }
+
+test "an estimate can be typed with a comma and a space" {
+  expect screen_after("0\r120, 160\r") == screen_after("0\r120\r160\r")
+}
+
+test "a decimal comma in North doesn't change East" {
+  screen = screen_after("0\r120\r160,4\r\r")
+  expect screen.contains("East         120 ") and screen.contains("North        160,4_")
+}

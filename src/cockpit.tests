@@ -243,3 +243,17 @@ test "a decimal comma in North doesn't change East" {
   screen = screen_after("0\r120\r160,4\r\r")
   expect screen.contains("East         120 ") and screen.contains("North        160,4_")
 }
+
+type Choices = List<u8> where it.size <= 12
+
+test "an estimate's fields read in the order that it was typed" (choices: Choices) {
+  keys = choices.map(choice => ["1", "2", "3", "-", ",", " "][choice % 6]).join("")
+  var player = Player.new(samples.strait())
+  _ = player.press("0\r{keys}")
+  (east, north) = (player.app.form.text(:east), player.app.form.text(:north))
+  if player.app.form.focus is :east {
+    expect keys == east and north.is_empty()
+  } else {
+    expect not east.is_blank() and (keys == "{east},{north}" or keys == "{east} {north}")
+  }
+}

@@ -32,6 +32,7 @@
 - An estimate is whole miles, from -9999 to 9999 each way. A number may have a sign, zeros in front
   and spaces around it.
 - Every character that isn't a command at the time shows in its field, and Backspace erases it.
+- A comma or a space after East moves on to North while that's empty, so `283, 501` is an estimate.
 - A field holds one decimal point at most. While any field holds one, Enter only warns "Type a whole
   number.", and what was typed stays.
 - The cause of an error is inferred from the estimate alone, so a slip that happens to look like

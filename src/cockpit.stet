@@ -129,8 +129,8 @@ fn prompt(app: App, text: Str) {
 
 fn form_keys(edit app: App, enter_help: Str) {
   if ui.is_pressed(:backspace) { app.form.erase() }
-  for key in [tui.Key.tab, :up, :down, :char(' '), :char(',')] {
-    if app.form.focus is not :heading and ui.is_pressed(key) { app.form.switch_field() }
+  for key in [tui.Key.tab, :up, :down] {
+    if ui.is_pressed(key) { app.form.switch_field() }
   }
 
   if ui.is_pressed(:enter, help: enter_help) { app.enter() }

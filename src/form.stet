@@ -34,11 +34,25 @@ spec fn is_typed(before: Form, added: [u8], after: Form) -> Bool {
 
 // A field takes even what Enter will refuse, since dropping a character could leave another number.
 pub fn Form.type_char(edit self, character: Char) {
+  // A comma or a space can lead on from East to an empty North. Any other character goes on the end
+  // of its field, unless it's a second point.
   spec is_second_point = character == '.' and (old self).text(old @focus).has('.')
-  claim is_typed(old self, if is_second_point { [] } else { "{character}".bytes }, self)
+  claim if @focus == old @focus {
+    is_typed(old self, if is_second_point { [] } else { "{character}".bytes }, self)
+  } else {
+    character is ',' | ' '
+      and @focus is :north
+      and @typed == old @typed
+      and @text(:north).is_empty()
+  }
 
   if character == '.' and @text(@focus).has('.') { return }
-  @typed[Int(@focus)].push_char(character)
+  is_between_numbers = @focus is :east and not @text(:east).is_blank() and @text(:north).is_empty()
+  if is_between_numbers and character is ',' | ' ' {
+    @focus = :north
+  } else {
+    @typed[Int(@focus)].push_char(character)
+  }
 }
 
 pub fn Form.erase(edit self) {

@@ -34,3 +34,9 @@ test "Enter or Esc goes back to the whole flight" {
   expect screen_after(keys_to_landfall + "\r" + each("\r", "\x1b"))
     == screen_after(keys_to_landfall)
 }
+
+test "the worked air run is half of the minutes, even on a diagonal" {
+  screen = screen_after("135\r0\r0\r".repeat(3) + "\r")
+  expect screen.contains("Heading 135° for 120 minutes")
+  expect screen.contains("Air run 135°    60 nm    +42    -42")
+}

@@ -1,4 +1,6 @@
-import ./player { keys_to_landfall, screen_after }
+import ./ocean { Spell }
+import ./player { Player, keys_to_landfall, screen_after }
+import ./samples
 
 const up = "\x1b[A"
 const down = "\x1b[B"
@@ -39,4 +41,19 @@ test "the worked air run is half of the minutes, even on a diagonal" {
   screen = screen_after("135\r0\r0\r".repeat(3) + "\r")
   expect screen.contains("Heading 135° for 120 minutes")
   expect screen.contains("Air run 135°    60 nm    +42    -42")
+}
+
+test "on any leg, the worked lengths are speed times time, to the nearest mile" (
+  heading: plane.Bearing,
+  spell: Spell,
+) {
+  var sea = samples.strait()
+  sea.chart.islands = []
+  sea.weather = [spell]
+  var player = Player.new(sea)
+  screen = player.press("{heading}\r0\r0\r\r")
+  for (row, knots) in [("Air run", 30), ("Drift", Int(spell.wind.knots))] {
+    (_, some(rest)) = screen.cut_text(row) else panic("{row} isn't on the screen")
+    expect rest.words().get(1) == "{(F64(knots * spell.minutes) / 60.0).round()}"
+  }
 }

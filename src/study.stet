@@ -6,6 +6,7 @@ import ./chart
 import ./debrief
 import ./flight { Entry }
 import ./grading { Grade }
+import ./ocean
 import ./plane { Miles }
 import ./styles
 import ./wording { degrees, right }
@@ -35,25 +36,30 @@ pub fn show(edit app: App) {
 
 fn working(entry: Entry, grade: Grade) {
   leg = entry.leg
+  air_miles = miles_covered(ocean.airspeed_knots, leg.minutes)
+  drift_miles = miles_covered(leg.wind.knots, leg.minutes)
   ui.label("Heading {degrees(leg.heading)} for {leg.minutes} minutes")
   ui.label("Wind {wording.wind(leg.wind)}")
   ui.label("")
   ui.label("east  north".pad_start(35), style: styles.faint)
   position_row("You began at", entry.from, styles.plain)
-  step_row("Air run {degrees(leg.heading)}", leg.air_run(), styles.plain)
-  step_row("Drift   {degrees(leg.downwind())}", leg.drift(), styles.wind)
+  step_row("Air run {degrees(leg.heading)}", air_miles, leg.air_run(), styles.plain)
+  step_row("Drift   {degrees(leg.downwind())}", drift_miles, leg.drift(), styles.wind)
   position_row("Answer", grade.answer, styles.truth)
   position_row("You typed", entry.estimate, styles.believed)
-  step_row("Miss", grade.error, styles.strong)
+  step_row("Miss", grade.error.length(), grade.error, styles.strong)
 }
+
+// A step's own length can be a mile off this, since its parts are rounded.
+fn miles_covered(knots: Int, minutes: Int) -> Int { (knots * minutes + 30) / 60 }
 
 fn position_row(name: Str, position: Miles, style: Style) {
   ui.label("{name.pad_end(21)}{right(position.east, 7)}{right(position.north, 7)}", style: style)
 }
 
-fn step_row(name: Str, step: Miles, style: Style) {
+fn step_row(name: Str, miles: Int, step: Miles, style: Style) {
   ui.label(
-    "{name.pad_end(12)}{right(step.length(), 6)} nm{signed(step.east)}{signed(step.north)}",
+    "{name.pad_end(12)}{right(miles, 6)} nm{signed(step.east)}{signed(step.north)}",
     style: style,
   )
 }

@@ -257,3 +257,7 @@ test "an estimate's fields read in the order that it was typed" (choices: Choice
     expect not east.is_blank() and (keys == "{east},{north}" or keys == "{east} {north}")
   }
 }
+
+test "Backspace works on a terminal that sends Ctrl-H for it" {
+  expect screen_after("1\x0890\r").contains("Heading      090°")
+}

@@ -261,3 +261,8 @@ test "an estimate's fields read in the order that it was typed" (choices: Choice
 test "Backspace works on a terminal that sends Ctrl-H for it" {
   expect screen_after("1\x0890\r").contains("Heading      090°")
 }
+
+test "both of a terminal's codes for Backspace do the same, at every point of a flight" {
+  keys = keys_to_landfall[..each(0..=keys_to_landfall.size)]
+  expect screen_after("{keys}\x08") == screen_after("{keys}\x7f")
+}

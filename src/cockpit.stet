@@ -128,7 +128,8 @@ fn prompt(app: App, text: Str) {
 }
 
 fn form_keys(edit app: App, enter_help: Str) {
-  if ui.is_pressed(:backspace) { app.form.erase() }
+  // Some terminals send Backspace as Ctrl-H.
+  if ui.is_pressed(:backspace) or ui.is_pressed(:char('h'), mods: :ctrl) { app.form.erase() }
   for key in [tui.Key.tab, :up, :down] {
     if ui.is_pressed(key) { app.form.switch_field() }
   }

@@ -57,9 +57,17 @@ pub fn Bird.new(take sea: Ocean) -> Bird {
   Bird { legs: [], track: [sea.chart.start], ahead: sea.weather, sea }
 }
 
-pub fn Bird.position(self) -> Miles { @track[@legs.size] }
+pub fn Bird.position(self) -> Miles {
+  claim result == @track.last()
 
-pub fn Bird.has_landed(self) -> Bool { @sea.chart.is_land(@position()) }
+  @track[@legs.size]
+}
+
+pub fn Bird.has_landed(self) -> Bool {
+  claim @track.last() is some(end) and result == @sea.chart.is_land(end)
+
+  @sea.chart.is_land(@position())
+}
 
 pub fn Bird.minutes_flown(self) -> Int {
   claim result == @legs.sum(leg => leg.minutes)

@@ -80,13 +80,13 @@ fn advice(flight: Flight) -> Advice {
   claim (result is :flawless) == (flight.worst_miss() == 0)
   claim (result is :within_rounding) == (flight.worst_miss() == 1)
 
-  // Advice is on the cause with the largest total.
+  // Advice is on the cause with the largest total. A tie goes to wind, and then to direction.
   spec totals = flight.charges()
   spec largest = max(totals.wind, max(totals.direction, totals.distance))
   claim match result {
     :wind => totals.wind == largest
-    :direction => totals.direction == largest
-    :distance => totals.distance == largest
+    :direction => totals.direction == largest and totals.wind < largest
+    :distance => totals.distance == largest and max(totals.wind, totals.direction) < largest
     :flawless | :within_rounding => true
   }
 

@@ -70,9 +70,19 @@ pub fn Flight.chart(self) -> read Chart { @bird.sea.chart }
 // The heading of each leg that the bird has really flown.
 pub spec fn Flight.headings(self) -> [Bearing] { @bird.legs.map(leg => leg.heading) }
 
-pub fn Flight.minutes_flown(self) -> Int { @bird.minutes_flown() }
+pub fn Flight.minutes_flown(self) -> Int {
+  // The debrief's rows add up to its total.
+  claim result == @bird.legs.sum(leg => leg.minutes)
+  claim if @log.size == @bird.legs.size { result == @log.sum(entry => entry.leg.minutes) }
 
-pub fn Flight.minutes_left(self) -> Int { @bird.minutes_left() }
+  @bird.minutes_flown()
+}
+
+pub fn Flight.minutes_left(self) -> Int {
+  claim result + @minutes_flown() == @bird.sea.weather.sum(spell => spell.minutes)
+
+  @bird.minutes_left()
+}
 
 // Where the student believes the bird was at the end of the log.
 pub fn Flight.belief(self) -> Miles {
@@ -140,7 +150,9 @@ pub fn Flight.stage(self) -> Stage {
   claim (result is :over(_))
     == (@log.size == @bird.legs.size and (@bird.has_landed() or @bird.ahead.is_empty()))
 
-  claim if result is :over(outcome) { outcome.track == @bird.track }
+  claim if result is :over(outcome) {
+    outcome.track == @bird.track and outcome.has_landed == @bird.has_landed()
+  }
 
   // Before that, the bird's position is given only beside an island, once the estimate is in.
   claim if result is :sighting(island, position) {
@@ -202,6 +214,9 @@ pub fn Flight.log_estimate(edit self, estimate: Miles) {
   claim @belief() == estimate and @log[..@log.size - 1] == old @log
   claim @log.last() is some(entry) and entry.estimate == estimate and entry.fix is none
 
+  // An island that's in sight always offers a fix, unless the flight is over.
+  claim if @bird.island_in_sight() is not none { @stage() is :sighting(..) | :over(_) }
+
   @log.push(Entry { leg: @bird.legs[@log.size], from: @belief(), estimate })
   @may_take_fix = true
 }
@@ -220,6 +235,7 @@ pub fn Flight.take_fix(edit self) {
 
 pub fn Flight.ignore_sighting(edit self) {
   claim @bird == old @bird and @log == old @log
+  claim @stage() is not :sighting(..)
 
   @may_take_fix = false
 }
@@ -230,6 +246,13 @@ pub fn Flight.can_retract(self) -> Bool {
   // An estimate can't be changed from a place where the truth may have been shown.
   claim if result {
     not @bird.has_landed() and not @bird.ahead.is_empty() and @bird.island_in_sight() is none
+  }
+
+  // Anywhere else it can, until the next heading is flown.
+  claim if 0 < @log.size == @bird.legs.size
+      and @lookout() is :open_sea
+      and not @bird.ahead.is_empty() {
+    result
   }
 
   not @log.is_empty() and @stage() is :steering(_) and @bird.island_in_sight() is none

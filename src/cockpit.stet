@@ -28,6 +28,11 @@ fn layout(flight: Flight, title: Str, draft: Miles?, children: fn()) {
 }
 
 pub fn steering(edit app: App, spell: Spell) {
+  // An estimate is taken back only when the student asks.
+  claim before App.retype_estimate(_) {
+    last ui.is_pressed(key) returned true and key == :char('u')
+  }
+
   layout(app.flight, "Leg {app.flight.log.size + 1}", none, () => {
     briefing(app.flight, spell.wind, spell.minutes)
     field(app.form, :heading)
@@ -128,6 +133,9 @@ fn prompt(app: App, text: Str) {
 }
 
 fn form_keys(edit app: App, enter_help: Str) {
+  // No key but Enter flies or logs anything.
+  claim before App.enter(_) { last ui.is_pressed(key) returned true and key == :enter }
+
   // Some terminals send Backspace as Ctrl-H.
   if ui.is_pressed(:backspace) or ui.is_pressed(:char('h'), mods: :ctrl) { app.form.erase() }
   for key in [tui.Key.tab, :up, :down] {

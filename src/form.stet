@@ -66,11 +66,20 @@ pub fn Form.erase(edit self) {
     }
   }
 
+  // A digit goes alone.
+  spec focused = (old self).text(old @focus)
+  claim if focused.bytes.last() is some('0'..='9') { @text(old @focus).size == focused.size - 1 }
+
   if @typed[Int(@focus)].pop() is none and @focus is :north { @focus = :east }
 }
 
 pub fn Form.switch_field(edit self) {
   claim @typed == old @typed
+  claim if old @focus is :heading {
+    @focus is :heading
+  } else {
+    @focus is not :heading and @focus != old @focus
+  }
 
   @focus = match @focus {
     :heading => :heading

@@ -7,7 +7,9 @@ import screen_io { ScreenIo }
 import terminal
 import extra/term_ui as ui
 import ./app { App }
+import ./cockpit
 import ./flight { Flight }
+import ./form { Form }
 import ./ocean
 import ./view
 
@@ -15,6 +17,12 @@ import ./view
 // own.
 claim never uses Flight.steer except [App.enter]
 claim never uses Flight.log_estimate except [App.enter]
+
+// These are reached only through the functions whose claims say which key does each.
+claim never uses App.enter except [cockpit.form_keys]
+claim never uses Form.type_char except [cockpit.type_into]
+claim never uses App.retype_estimate except [cockpit.steering]
+claim never uses Flight.retract_estimate except [App.retype_estimate]
 
 // A dead reckoning drill. Guide a godwit across an ocean without seeing where it really is.
 data Options {

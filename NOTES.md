@@ -5,6 +5,20 @@
   that a sighting cuts short hands the rest of its minutes to the next leg, so none is lost.
 - **What if the bird never finds land?** The spec doesn't say. Here its strength runs out with the
   last wind, and the debrief is shown all the same.
+- **Is mending an old slip a second charge for it?** Here it's charged, since every leg is graded
+  from the position that was logged before it. A student who is 10 miles out on one leg, and jumps
+  back to the right position on the next, is charged 20. The alternative is to let them restate where
+  a leg begins, free of charge.
+- **Should a comma in East be refused?** It leads on to North, so that `283,501` is an estimate. But
+  a student who means `275,4` as a decimal logs 275 E 4 N.
+- **Should a miss of 1 nm ever be put down to the wind?** It can be, even for exact work, on a leg of
+  10 minutes whose drift is a mile or so. The debrief says "Within rounding on every leg.", but the
+  study screen says "You seem to have left out the wind." It could say "within rounding" too.
+- **What should a student be told who has flown past the end of the coast?** If their reckoning is
+  ashore, they're given the route's own course as the way to the coast, which is then wrong. A true
+  bearing would give the track away.
+- **Should one island give two fixes?** It does if it's still in sight when the next leg ends, which
+  accounts for about one sighting in five.
 
 ## Rules that must always hold
 1. Where my bird really goes depends only on the winds I was told and the headings I typed. No
@@ -27,11 +41,10 @@
 - The estimate comes before the fix, and is graded as it was typed. A fix refunds no earlier charge.
 - No grade is shown during the flight, since it would give the true track away.
 - An estimate can be retyped until the next heading is flown, but not at an island or at the end.
-- A student who notices an old slip and jumps back to the right position is charged for that jump,
-  since every leg is graded from the position that was logged before it.
 - An estimate is whole miles, from -9999 to 9999 each way. A number may have a sign, zeros in front
   and spaces around it.
 - Every character that isn't a command at the time shows in its field, and Backspace erases it.
+  Pasted text is ignored.
 - A comma or a space after East moves on to North while that's empty, so `283, 501` is an estimate.
 - A field holds one decimal point at most. While any field holds one, Enter only warns "Type a whole
   number.", and what was typed stays.

@@ -39,14 +39,17 @@ A proof covers every call that returns. That none panics is only tested.
   you started with, and every leg uses some up. One that's cut short hands on the rest, in its wind.
 
 **What you type**
-- A character goes on the end of its field unless it's a second point, and changes no other field.
+- A character goes on the end of its field, and changes no other field. The exceptions are a second
+  decimal point, and a comma or a space that leads on to an empty North.
+- Backspace erases one digit at a time.
 - Enter flies or logs exactly the number that the fields spell, with 360 as north. It accepts every
-  whole number that's in range, and nothing else steers or logs.
+  whole number that's in range, and no other key steers or logs.
 - While a field holds a decimal point, Enter flies and logs nothing, and keeps what was typed.
-- An estimate stays as it was logged unless you take it back, which you can't at an island or at the
-  end.
+- An estimate stays as it was logged unless you take it back with `u`, which you can't at an island
+  or at the end.
 
-That each key reaches the form, and that a field is drawn as the form holds it, is only tested.
+That each key reaches the form once, that a comma or a space leads on when it should, and that a field
+is drawn as the form holds it, are only tested.
 
 **The grade**
 - Each leg is graded from where you believed it began. Its error is only what it added to the gap
@@ -66,6 +69,8 @@ That the screens draw these numbers and words in the right places is only tested
 **What's hidden**
 - The flight's stage gives out its track only once it has ended and your last estimate is in. Before
   that it gives the bird's position only within sight of an island, and a fix is the true position.
+  An estimate that's logged in sight of an island is always followed by the offer of a fix, unless
+  the flight is over.
 - The debrief and the study screen are shown only once the flight is over. No other screen can call
   code that grades a leg, works out a run or a drift, or makes the ocean again, apart from flying
   your heading and drawing the help's table. Screens are given the chart, and not the weather.
@@ -89,8 +94,9 @@ This leaves out what's lost to rounding on each leg, so it doesn't prove landfal
 
 ## What's only tested
 Besides what's named above:
-- Which way an exact half mile rounds, and the bearings that are shown.
-- That exact work gets no advice, which is tried on a hundred oceans.
+- Which way an exact half mile rounds, the bearings that are shown, and the lengths of a studied
+  leg's air run and drift.
+- That exact work gets no advice in the debrief, which is tried on a hundred oceans.
 - That the start and the islands are at sea.
 - The other keys, and all that's drawn.
 

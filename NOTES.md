@@ -1,14 +1,6 @@
 # Notes
 
 ## Open questions
-- **What are the "leg minutes" that add up exactly?** They're read here as minutes of time. A leg
-  that a sighting cuts short hands the rest of its minutes to the next leg, so none is lost.
-- **What if the bird never finds land?** The spec doesn't say. Here its strength runs out with the
-  last wind, and the debrief is shown all the same.
-- **Is mending an old slip a second charge for it?** Here it's charged, since every leg is graded
-  from the position that was logged before it. A student who is 10 miles out on one leg, and jumps
-  back to the right position on the next, is charged 20. The alternative is to let them restate where
-  a leg begins, free of charge.
 - **Should a comma in East be refused?** It leads on to North, so that `283,501` is an estimate. But
   a student who means `275,4` as a decimal logs 275 E 4 N.
 - **Should a miss of 1 nm ever be put down to the wind?** It can be, even for exact work, on a leg of
@@ -17,30 +9,43 @@
 - **What should a student be told who has flown past the end of the coast?** If their reckoning is
   ashore, they're given the route's own course as the way to the coast, which is then wrong. A true
   bearing would give the track away.
-- **Should one island give two fixes?** It does if it's still in sight when the next leg ends, which
-  accounts for about one sighting in five.
 
 ## Rules that must always hold
 1. Where my bird really goes depends only on the winds I was told and the headings I typed. No
    estimate or correction moves it.
-2. I'm never charged twice for one error. Each leg is graded from where I believed it began.
+2. I'm never charged twice for one error. Each leg is graded from where I believed it began, so a
+   slip that I carry on from, or mend by restating, is charged once, on the leg where I made it.
 3. The minutes of my legs add up exactly to the time flown, and no minute is lost or made up.
 4. Forgotten wind, wrong direction and wrong distance add up exactly to my miss, each is right to
    the nearest mile, and a right answer costs nothing.
 5. The true track stays hidden until the flight is over, except at an island that's really in sight.
 6. Every flight ends, and every ocean can be crossed by someone who reckons well.
-7. The number that I type is the one that's flown or logged. One with a decimal point, a stray
-   character or a digit too many is never flown or logged as another number.
+7. The number that I type is the one that's flown, logged or restated. One with a decimal point, a
+   stray character or a digit too many is never taken as another number.
+8. Restating never moves the bird, uses a minute, shows anything of the true track, or changes an
+   earlier leg's charge.
 
 ## Other rules
 - The ocean is a flat grid. A leg's air run and its drift are each rounded to whole miles east and
   north, so a calculator's answer can be a mile out.
 - The ocean sets each leg's minutes. The bird looks around every 10 minutes, and a leg ends early at
   land, or when an island comes within 15 miles.
+- Leg minutes are minutes of time. A leg that a sighting cuts short hands the rest to the next leg.
 - Any part of the mainland is landfall. An island isn't, and the bird flies on.
+- A bird that never finds land tires with the last wind, and is debriefed all the same.
+- An island that's still in sight when the next leg ends gives another fix.
 - The estimate comes before the fix, and is graded as it was typed. A fix refunds no earlier charge.
 - No grade is shown during the flight, since it would give the true track away.
 - An estimate can be retyped until the next heading is flown, but not at an island or at the end.
+- Where the present leg begins can be restated while a heading or an estimate is asked for, but not
+  on the first leg, or on one that begins at a fix that was taken.
+- A restatement is typed, refused and accepted as an estimate is. Enter or Escape then goes back to
+  the same question, with whatever was typed there. In its fields, `b` and `u` are ordinary characters.
+- Restating is free, whatever is typed, and refunds nothing. The last restatement of a leg counts,
+  wherever the leg's beginning is shown or used.
+- The estimate before a restatement stays in the log as typed, with one line marked "restated" under
+  it. The believed track breaks there, as it does at a fix.
+- `u` takes back the last estimate and the restatement under it. One further up the log stays.
 - An estimate is whole miles, from -9999 to 9999 each way. A number may have a sign, zeros in front
   and spaces around it.
 - Every character that isn't a command at the time shows in its field, and Backspace erases it.

@@ -266,3 +266,17 @@ test "both of a terminal's codes for Backspace do the same, at every point of a 
   keys = keys_to_landfall[..each(0..=keys_to_landfall.size)]
   expect screen_after("{keys}\x08") == screen_after("{keys}\x7f")
 }
+
+test "a decimal comma in East isn't logged as another position" {
+  keys = each("275,4", "275,457")
+  var player = Player.new(ocean.invent(12))
+  screen = player.press("111\r{keys}\r")
+  expect screen.contains("Type a whole number.") and screen.contains("East         {keys}_")
+  expect player.press("300\r").contains("flown 4h00") and player.app.flight.log.is_empty()
+}
+
+test "a space leads on to North, with or without a comma before it" {
+  var player = Player.new(ocean.invent(12))
+  screen = player.press("111\r" + each("275, 457", "275 457") + "\r")
+  expect screen.contains("1  111 270/06  240   275   457") and screen.contains("Leg 2")
+}

@@ -25,24 +25,24 @@ pub fn App.enter(edit self) {
   // A heading that's typed is the one that's flown, and an estimate is logged as it was typed.
   spec typed = old @form
   claim every heading: Bearing {
-    if typed.offers_heading(heading) and not typed.has_point() {
+    if typed.offers_heading(heading) and not typed.has_decimal_mark() {
       @flight.headings() == (old @flight).headings() + [heading] and @flight.log == old @flight.log
     }
   }
 
   claim every estimate: Miles {
-    if typed.offers_estimate(estimate) and not typed.has_point() {
+    if typed.offers_estimate(estimate) and not typed.has_decimal_mark() {
       @flight.log.size == (old @flight.log).size + 1
         and @flight.log.last()?.estimate == estimate
         and @flight.headings() == (old @flight).headings()
     }
   }
 
-  // Nothing else is flown or logged, and no number with a point is.
+  // Nothing else is flown or logged, and no number with a point or a comma is.
   claim @flight == old @flight
     or (any heading: Bearing { typed.offers_heading(heading) })
     or (any estimate: Miles { typed.offers_estimate(estimate) })
-  claim if typed.has_point() { @flight == old @flight and @form == typed }
+  claim if typed.has_decimal_mark() { @flight == old @flight and @form == typed }
 
   // No digit is left over to become part of the next number.
   claim @flight == old @flight or every field: Field { @form.text(field).is_empty() }

@@ -212,7 +212,7 @@ test "the heading that's flown is the one that the keys spell, or none is" (typi
 }
 
 test "the miles that are logged are the ones that the keys spell, or none are" (typing: Typing) {
-  keys = typing.keys(commands: "?q, ")
+  keys = typing.keys(commands: "?q ")
   is_east = each(true, false)
   var player = Player.new(samples.strait())
   _ = player.press(if is_east { "0\r\t7\t{keys}\r\r" } else { "0\r7\r{keys}\r" })
@@ -229,7 +229,7 @@ test "every character that isn't a command shows in its field, and Backspace era
   var player = Player.new(samples.strait())
   screen = player.press("{before}1")
   for byte in u8('!')..=u8('~') {
-    if byte is '?' | 'q' | ',' { continue }
+    if byte is '?' | 'q' { continue }
     expect player.press("{Char(byte)}").contains("{title.pad_end(12)} 1{Char(byte)}_")
     expect player.press("\x7f") == screen
   }
@@ -256,6 +256,30 @@ test "an estimate's fields read in the order that it was typed" (choices: Choice
   } else {
     expect not east.is_blank() and (keys == "{east},{north}" or keys == "{east} {north}")
   }
+}
+
+// Reads two numbers with a space between them, and perhaps a comma before that.
+fn spelled_estimate(keys: Str) -> Miles? {
+  [east, north] = keys.words().list() else return none
+  (east_miles, north_miles) = (try (east.strip_suffix(",") else east).to_int(), try north.to_int())
+  if max(east_miles.abs(), north_miles.abs()) > 9999 { return none }
+  samples.at(east_miles, north_miles)
+}
+
+type Separator = List<Bool> where it.size <= 3
+
+test "whatever commas and spaces come between two numbers, only a space parts them" (
+  east: Typable,
+  are_commas: Separator,
+  north: Typable,
+) {
+  between = are_commas.map(is_comma => if is_comma { "," } else { " " }).join("")
+  keys = "{east}{between}{north}"
+  var player = Player.new(samples.strait())
+  screen = player.press("0\r{keys}\r")
+  logged = player.app.flight.log.last()?.estimate
+  expect logged == spelled_estimate(keys)
+  if logged is none and keys.has(',') { expect screen.contains("Type a whole number.") }
 }
 
 test "Backspace works on a terminal that sends Ctrl-H for it" {

@@ -34,15 +34,18 @@ spec fn is_typed(before: Form, added: [u8], after: Form) -> Bool {
 
 // A field takes even what Enter will refuse, since dropping a character could leave another number.
 pub fn Form.type_char(edit self, character: Char) {
-  // A comma or a space can lead on from East to an empty North. Any other character goes on the end
-  // of its field, unless it's a second point.
+  // A space can lead on from East to an empty North, and then drops one comma that's directly before
+  // it. Any other character goes on the end of its field, unless it's a second point.
+  spec east = (old self).text(:east).bytes
   spec is_second_point = character == '.' and (old self).text(old @focus).has('.')
   claim if @focus == old @focus {
     is_typed(old self, if is_second_point { [] } else { "{character}".bytes }, self)
   } else {
-    character is ',' | ' '
+    character == ' '
       and @focus is :north
-      and @typed == old @typed
+      and @text(:heading) == (old self).text(:heading)
+      and @text(:east).bytes + (if east.last() is some(',') { ",".bytes } else { [] }) == east
+      and (old self).text(:north).is_empty()
       and @text(:north).is_empty()
   }
 
@@ -120,14 +123,14 @@ pub spec fn Form.offers_estimate(self, estimate: Miles) -> Bool {
     and estimate.north.abs() <= 9999
 }
 
-pub spec fn Form.has_point(self) -> Bool {
-  any field: Field { @text(field).has('.') }
+pub spec fn Form.has_decimal_mark(self) -> Bool {
+  any field: Field { @text(field).has('.') or @text(field).has(',') }
 }
 
 // Handles Enter, which moves on from East, and from North too if East is still blank.
 pub fn Form.enter(edit self) -> Answer {
-  // A point in any field stops Enter, and what was typed stays to be mended.
-  claim if (old self).has_point() { fails Refusal.not_whole and self == old self }
+  // A point or a comma in any field stops Enter, and what was typed stays to be mended.
+  claim if (old self).has_decimal_mark() { fails Refusal.not_whole and self == old self }
 
   // The answer is the number that was typed.
   claim if succeeds {
@@ -140,13 +143,13 @@ pub fn Form.enter(edit self) -> Answer {
 
   // No whole number that's in range is refused.
   claim every heading: Bearing {
-    if (old self).offers_heading(heading) and not (old self).has_point() {
+    if (old self).offers_heading(heading) and not (old self).has_decimal_mark() {
       succeeds and result == :heading(heading)
     }
   }
 
   claim every estimate: Miles {
-    if (old self).offers_estimate(estimate) and not (old self).has_point() {
+    if (old self).offers_estimate(estimate) and not (old self).has_decimal_mark() {
       succeeds and result == :estimate(estimate)
     }
   }

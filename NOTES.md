@@ -1,8 +1,6 @@
 # Notes
 
 ## Open questions
-- **Should a comma in East be refused?** It leads on to North, so that `283,501` is an estimate. But
-  a student who means `275,4` as a decimal logs 275 E 4 N.
 - **Should a miss of 1 nm ever be put down to the wind?** It can be, even for exact work, on a leg of
   10 minutes whose drift is a mile or so. The debrief says "Within rounding on every leg.", but the
   study screen says "You seem to have left out the wind." It could say "within rounding" too.
@@ -20,8 +18,8 @@
    the nearest mile, and a right answer costs nothing.
 5. The true track stays hidden until the flight is over, except at an island that's really in sight.
 6. Every flight ends, and every ocean can be crossed by someone who reckons well.
-7. The number that I type is the one that's flown, logged or restated. One with a decimal point, a
-   stray character or a digit too many is never taken as another number.
+7. The number that I type is the one that's flown, logged or restated. One with a decimal point or
+   comma, a stray character or a digit too many is never taken as another number.
 8. Restating never moves the bird, uses a minute, shows anything of the true track, or changes an
    earlier leg's charge.
 
@@ -50,9 +48,10 @@
   and spaces around it.
 - Every character that isn't a command at the time shows in its field, and Backspace erases it.
   Pasted text is ignored.
-- A comma or a space after East moves on to North while that's empty, so `283, 501` is an estimate.
-- A field holds one decimal point at most. While any field holds one, Enter only warns "Type a whole
-  number.", and what was typed stays.
+- A space after East moves on to North while that's empty, and drops one comma that's directly before
+  it. A comma always shows in its field.
+- A field holds one decimal point at most. While any field holds a point or a comma, Enter only warns
+  "Type a whole number.", and what was typed stays.
 - The cause of an error is inferred from the estimate alone, so a slip that happens to look like
   another is taken for it.
 - Wind that's left out or reversed is forgotten wind. It's blamed only if that explains at least half

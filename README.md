@@ -21,7 +21,9 @@ It needs a terminal of 80 by 24 or more, with a font that has braille dots.
 | After the flight | Up and Down choose a leg, and Enter studies it. `r` flies again, and `n` starts the next ocean |
 | At any time | `?` shows the method and a table of bearings, and `q` quits |
 
-Headings and miles are whole numbers, and Enter refuses anything else, such as `22.5` or `45W`.
+Headings and miles are whole numbers, and Enter refuses anything else, such as `22.5` or `45W`. You
+can type a position as `283, 501` or `283 501`. But `283,501` is refused, since its comma could be a
+decimal one.
 
 The bird flies at 30 knots, and a wind is named for where it blows from. So 120 minutes on heading
 060° is 52 miles east and 30 north, and a wind from 000° at 10 knots adds 20 miles south.
@@ -40,15 +42,15 @@ A proof covers every call that returns. That none panics is only tested.
 
 **What you type**
 - A character goes on the end of its field, and changes no other field. The exceptions are a second
-  decimal point, and a comma or a space that leads on to an empty North.
+  decimal point, and a space that leads on to an empty North, which drops one comma directly before it.
 - Backspace erases one digit at a time.
 - Enter flies or logs exactly the number that the fields spell, with 360 as north. It accepts every
   whole number that's in range, and no other key steers or logs.
-- While a field holds a decimal point, Enter flies and logs nothing, and keeps what was typed.
+- While a field holds a point or a comma, Enter flies and logs nothing, and keeps what was typed.
 - An estimate stays as it was logged unless you take it back with `u`, which you can't at an island
   or at the end.
 
-That each key reaches the form once, that a comma or a space leads on when it should, and that a field
+That each key reaches the form once, that a space leads on when it should, and that a field
 is drawn as the form holds it, are only tested.
 
 **The grade**

@@ -11,7 +11,7 @@ test "a leg begins with its wind, its minutes and where it's believed to begin" 
 
 test "a heading and an estimate go in the log" {
   expect screen_after("45\r1").contains("Heading      045°")
-  screen = screen_after("45\r162{each("\r", "\t", " ", ",")}-1429\x7f\r")
+  screen = screen_after("45\r162{each("\r", "\t", " ", ", ")}-1429\x7f\r")
   expect screen.contains("1  045 270/10  120   162  -142") and screen.contains("Leg 2")
   expect screen.contains("flown 2h00, strength for 7h00")
 }
@@ -173,10 +173,16 @@ test "any heading and estimate go from the keys to the log unchanged" (
 }
 
 test "a mistyped heading isn't flown as another" {
-  keys = each("-90", "22,5", "2270", "1o0", "2u0", "9 0")
+  keys = each("-90", "2270", "1o0", "2u0", "9 0")
   screen = screen_after("{keys}\r")
   expect screen.contains("flown 0h00") and screen.contains("Type a heading from 0 to 360.")
   expect screen.contains("Heading      {keys}_")
+}
+
+test "a heading with a decimal comma isn't flown" {
+  screen = screen_after("22,5\r")
+  expect screen.contains("flown 0h00") and screen.contains("Type a whole number.")
+  expect screen.contains("Heading      22,5_")
 }
 
 test "zeros in front don't change a heading" {
@@ -254,7 +260,10 @@ test "an estimate's fields read in the order that it was typed" (choices: Choice
   if player.app.form.focus is :east {
     expect keys == east and north.is_empty()
   } else {
-    expect not east.is_blank() and (keys == "{east},{north}" or keys == "{east} {north}")
+    // The space that led on is the first after something was typed.
+    (before, some(after)) = keys.trim_start().cut(' ') else panic("only a space leads on")
+    expect keys == "{east}{if before.ends_with(",") { ", " } else { " " }}{north}"
+      and north == after
   }
 }
 
@@ -297,6 +306,13 @@ test "a decimal comma in East isn't logged as another position" {
   screen = player.press("111\r{keys}\r")
   expect screen.contains("Type a whole number.") and screen.contains("East         {keys}_")
   expect player.press("300\r").contains("flown 4h00") and player.app.flight.log.is_empty()
+}
+
+test "a comma in the other field stops Enter too, and a space drops only one" {
+  (keys, east) = each(("275,\t457", "275,"), ("275,, 457", "275,"), ("275,4 457", "275,4"))
+  screen = screen_after("0\r{keys}\r")
+  expect screen.contains("Type a whole number.") and screen.contains("East         {east} ")
+  expect screen.contains("North        457_")
 }
 
 test "a space leads on to North, with or without a comma before it" {

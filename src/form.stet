@@ -34,8 +34,8 @@ spec fn is_typed(before: Form, added: [u8], after: Form) -> Bool {
 
 // A field takes even what Enter will refuse, since dropping a character could leave another number.
 pub fn Form.type_char(edit self, character: Char) {
-  // A space can lead on from East to an empty North, and then drops one comma that's directly before
-  // it. Any other character goes on the end of its field, unless it's a second point.
+  // A space can lead on from East to an empty North, and then drops one comma that's directly
+  // before it. Any other character goes on the end of its field, unless it's a second point.
   spec east = (old self).text(:east).bytes
   spec is_second_point = character == '.' and (old self).text(old @focus).has('.')
   claim if @focus == old @focus {
@@ -51,7 +51,8 @@ pub fn Form.type_char(edit self, character: Char) {
 
   if character == '.' and @text(@focus).has('.') { return }
   is_between_numbers = @focus is :east and not @text(:east).is_blank() and @text(:north).is_empty()
-  if is_between_numbers and character is ',' | ' ' {
+  if is_between_numbers and character == ' ' {
+    if @text(:east).ends_with(",") { _ = @typed[Int(Field.east)].pop() }
     @focus = :north
   } else {
     @typed[Int(@focus)].push_char(character)
@@ -156,7 +157,7 @@ pub fn Form.enter(edit self) -> Answer {
 
   claim @typed == old @typed
 
-  if @typed.any(text => text.has('.')) { fail Refusal.not_whole }
+  if @typed.any(text => text.has('.') or text.has(',')) { fail Refusal.not_whole }
   if @focus is :heading { return :heading(@heading() else fail Refusal.no_heading) }
   if @coordinate(@focus) is none { fail Refusal.no_position }
   if @focus is :north and @estimate() is some(position) { return :estimate(position) }

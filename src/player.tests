@@ -20,6 +20,18 @@ pub fn Player.frame_after(edit self, keys: Str) -> tui.Frame {
 // Returns the text on the screen after these keys.
 pub fn Player.press(edit self, keys: Str) -> Text { @frame_after(keys).text() }
 
+// Flies north until the debrief, and takes no fix.
+pub fn Player.finish(edit self) {
+  loop {
+    _ = @press(match @app.flight.stage() {
+      :steering(_) => "0\r"
+      :reckoning(..) => "0\r0\r"
+      :sighting(..) => "k"
+      :over(_) => return
+    })
+  }
+}
+
 // These cross `samples.strait`. The student forgets the first leg's wind, and slips on no other.
 pub const keys_to_sighting = "0\r100\r160\r" + "0\r100\r205\r"
 pub const keys_to_landfall = keys_to_sighting + "\r" + "0\r120\r280\r" + "0\r120\r300\r"

@@ -57,3 +57,20 @@ test "on any leg, the worked lengths are speed times time, to the nearest mile" 
     expect rest.words().get(1) == "{(F64(knots * spell.minutes) / 60.0).round()}"
   }
 }
+
+// Returns the words under the bars, on one line.
+fn remark(screen: Str) -> Text {
+  (_, some(rest)) = screen.cut_text("Wrong distance") else panic("the bars aren't on the screen")
+  rows = rest.lines()[1..].filter_map(line => line.strip_prefix("│"))
+  rows.flat_map(row => row.cut_text("│").0.words().list()).join(" ")
+}
+
+test "exact work on a short leg isn't told that it left out the wind" {
+  var player = Player.new(ocean.invent(176))
+  _ = player.press("133\r302\r512\r\r" + "115\r307\r510\r")
+  player.finish()
+  screen = player.press(down + "\r")
+  expect screen.contains("Leg 2 of") and screen.contains("Miss             1 nm")
+  expect screen.contains("Forgotten wind  ■■■■■■■■■■     1 nm")
+  expect remark(screen) == "Within rounding."
+}

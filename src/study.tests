@@ -74,3 +74,26 @@ test "exact work on a short leg isn't told that it left out the wind" {
   expect screen.contains("Forgotten wind  ■■■■■■■■■■     1 nm")
   expect remark(screen) == "Within rounding."
 }
+
+// A mile each way is a miss of 1 nm, and two miles either way is 2 nm or more.
+type Slip = Int where -2 <= it <= 2
+
+test "on any leg, a miss of 1 nm is only within rounding, and no other miss is" (
+  heading: plane.Bearing,
+  spell: Spell,
+  slip: (Slip, Slip),
+) {
+  var sea = samples.strait()
+  sea.chart.islands = []
+  sea.weather = [spell]
+  var player = Player.new(sea)
+  _ = player.press("{heading}\r")
+  :reckoning(leg, _) = player.app.flight.stage() else panic("an estimate follows a heading")
+  answer = player.app.flight.belief().plus(leg.ground_run())
+  said = remark(player.press("{answer.east + slip.0}\r{answer.north + slip.1}\r\r"))
+  match max(slip.0.abs(), slip.1.abs()) {
+    0 => expect said == "Exactly right."
+    1 => expect said == "Within rounding."
+    else => expect said.starts_with("You seem to have") or said.starts_with("The bird made good")
+  }
+}

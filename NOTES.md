@@ -1,9 +1,6 @@
 # Notes
 
 ## Open questions
-- **Should a miss of 1 nm ever be put down to the wind?** It can be, even for exact work, on a leg of
-  10 minutes whose drift is a mile or so. The debrief says "Within rounding on every leg.", but the
-  study screen says "You seem to have left out the wind." It could say "within rounding" too.
 - **What should a student be told who has flown past the end of the coast?** If their reckoning is
   ashore, they're given the route's own course as the way to the coast, which is then wrong. A true
   bearing would give the track away.
@@ -61,6 +58,8 @@
   run has length a, the run it's compared with has length b, and their ends are g apart, none of
   these rounded, distance gets the rest times (a − b)² / g², to the nearest mile. An exact half goes
   to distance, and direction gets what's left.
+- When a leg misses by exactly 1 nm, the study screen's only remark is "Within rounding." The mile is
+  still charged to its cause, which may be the wind.
 - A flight's total is the sum of its legs' misses. The final gap can be smaller, since misses cancel.
 - A flight with no miss is "Flawless". If its worst leg misses by exactly 1 nm, the debrief says
   "Within rounding on every leg.", whatever the total, and still lists and totals the miles. If any

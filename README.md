@@ -99,6 +99,7 @@ Besides what's named above:
 - Which way an exact half mile rounds, the bearings that are shown, and the lengths of a studied
   leg's air run and drift.
 - That exact work gets no advice in the debrief, which is tried on a hundred oceans.
+- The study screen's remarks, such as "Within rounding." for a miss of 1 nm.
 - That the start and the islands are at sea.
 - The other keys, and all that's drawn.
 

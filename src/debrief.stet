@@ -12,7 +12,7 @@ import ./wording { right }
 const bar_width = 10
 
 // The air run and the drift are each rounded, so exact work can miss a leg's answer by this much.
-const rounding_miles = 1
+pub const rounding_miles = 1
 
 pub fn show(edit app: App, outcome: Outcome) {
   ui.row(height: :fill, () => {

@@ -69,6 +69,9 @@ fn signed(miles: Int) -> Text {
 }
 
 fn diagnosis(entry: Entry, grade: Grade) -> Text {
+  // Exact work can miss by this much, and on a short leg that can look like a slip with the wind.
+  if 0 < grade.charges.total() <= debrief.rounding_miles { return "Within rounding." }
+
   leg = entry.leg
   reminder =
     "A wind from {degrees(leg.wind.from)} carries the bird toward {degrees(leg.downwind())}."

@@ -320,3 +320,15 @@ test "a space leads on to North, with or without a comma before it" {
   screen = player.press("111\r" + each("275, 457", "275 457") + "\r")
   expect screen.contains("1  111 270/06  240   275   457") and screen.contains("Leg 2")
 }
+
+// Returns the two rows above the foot of the leg's panel, on one line.
+fn hint(screen: Str) -> Text {
+  screen.lines()[11..13].map(row => row.trim_prefix("│").cut_text("│").0.trim()).join(" ")
+}
+
+test "a student who has flown past the end of the coast isn't told where it lies" {
+  var player = Player.new(ocean.invent(12))
+  hints = List.filled_by(7, _ => hint(player.press("030\r700\r280\r")))
+  expect player.press("").contains("Leg 8")
+  expect hints[each(0, 6)] == "No land yet, whatever you reckon. Try the route's course, 111°."
+}

@@ -332,3 +332,23 @@ test "a student who has flown past the end of the coast isn't told where it lies
   expect player.press("").contains("Leg 8")
   expect hints[each(0, 6)] == "No land yet, whatever you reckon. Try the route's course, 111°."
 }
+
+test "wherever the bird is, a reckoning that's ashore gets only the route's course" (
+  number: u32,
+  headings: [plane.Bearing; 4],
+  choice: u8,
+) {
+  sea = ocean.invent(number)
+  ashore = sea.chart.mainland[choice % sea.chart.mainland.size].center
+  var player = Player.new(sea)
+
+  // On the first leg, the estuary's bearing is the route's course.
+  (_, some(rest)) = player.press("").cut_text("from there ") else panic("it isn't on the screen")
+  course = rest.cut(',').0
+  for heading in headings {
+    _ = player.press("{heading}\r{ashore.east}\r{ashore.north}\r")
+    if player.app.flight.stage() is :over(_) { return }
+    screen = player.press(if player.app.flight.stage() is :sighting(..) { "k" } else { "" })
+    expect hint(screen) == "No land yet, whatever you reckon. Try the route's course, {course}."
+  }
+}

@@ -1,9 +1,7 @@
 # Notes
 
 ## Open questions
-- **What should a student be told who has flown past the end of the coast?** If their reckoning is
-  ashore, they're given the route's own course as the way to the coast, which is then wrong. A true
-  bearing would give the track away.
+None.
 
 ## Rules that must always hold
 1. Where my bird really goes depends only on the winds I was told and the headings I typed. No
@@ -65,5 +63,6 @@
   "Within rounding on every leg.", whatever the total, and still lists and totals the miles. If any
   leg misses by 2 nm or more, it gives advice on the cause with the largest total. A tie goes to
   wind, and then to direction.
-- If the reckoning is ashore and the bird isn't, the student is told which way the coast lies.
+- If the reckoning is ashore and the bird isn't, the hint is "No land yet, whatever you reckon. Try
+  the route's course, 111°.", with that ocean's course, wherever the bird really is.
 - Nothing is saved, so `q` asks before it abandons a flight.

@@ -28,6 +28,10 @@ decimal one.
 The bird flies at 30 knots, and a wind is named for where it blows from. So 120 minutes on heading
 060° is 52 miles east and 30 north, and a wind from 000° at 10 knots adds 20 miles south.
 
+If you reckon that you're ashore and the bird isn't, you're told to try the route's course, from the
+start to the estuary. That can miss the coast if the bird has strayed far, but a true bearing would
+give its track away.
+
 ## What's proved
 A proof covers every call that returns. That none panics is only tested.
 

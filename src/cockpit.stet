@@ -48,12 +48,12 @@ pub fn steering(edit app: App, spell: Spell) {
 }
 
 // A student who has reckoned their way ashore would otherwise turn back for the estuary, and
-// circle at sea until the bird tires.
+// circle at sea until the bird tires. A true bearing to the coast would give the track away.
 fn steering_hint(flight: Flight) -> Text {
   sea = flight.chart()
   if sea.is_land(flight.belief()) {
-    inland = sea.estuary.minus(sea.start).bearing() else panic("the route has a length")
-    return "No land yet, whatever you reckon. The coast lies toward {wording.degrees(inland)}."
+    course = sea.estuary.minus(sea.start).bearing() else panic("the route has a length")
+    return "No land yet, whatever you reckon. Try the route's course, {wording.degrees(course)}."
   }
 
   "Steer for the estuary, and allow for the wind."

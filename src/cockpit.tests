@@ -50,7 +50,7 @@ test "an estimate stands once the truth has been shown" {
 }
 
 test "a student who reckons that they're ashore is told to press on" {
-  expect screen_after("0\r120\r310\r").contains("The coast lies toward 006°.")
+  expect screen_after("0\r120\r310\r").contains("Try the route's course, 006°.")
   expect screen_after("0\r120\r290\r").contains("Steer for the estuary")
 }
 

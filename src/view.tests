@@ -162,10 +162,11 @@ test "nothing is given away in sight of an island or land, until the estimate is
   expect differences == [keys_to_sighting.size, keys.size]
 }
 
-// Steers for the estuary as the screen gives it, or toward the coast when the screen says to.
+// Steers for the estuary as the screen gives it, or on the route's course when the screen says to.
 fn calculated_heading(screen: Str) -> F64 {
   is_ashore = screen.contains("No land yet")
-  course = number_after(screen.replace("°.", "°,"), if is_ashore { "toward" } else { "from there" })
+  course =
+    number_after(screen.replace("°.", "°,"), if is_ashore { "course," } else { "from there" })
   crosswind = number_after(screen, "Wind", skip: 1)
     * (number_after(screen, "Wind") - course).to_radians().sin()
   correction = (crosswind / number_after(screen, "Airspeed")).asin().to_degrees()

@@ -5,11 +5,17 @@ import ./grading { Charges, Grade }
 import ./ocean { Chart, Island, Ocean, Spell }
 import ./plane { Bearing, Miles }
 
-// A line of the log. `from` is where the student believed the leg began, and `fix` is a correction
-// that they took from an island afterward.
-pub data Entry { leg: Leg, from: Miles, estimate: Miles, fix: Miles? = none }
+// A line of the log. `from` is where the student believed the leg began. Afterward they may take a
+// `fix` from an island, or else give a `restated` position for the next leg to begin at.
+pub data Entry {
+  leg: Leg,
+  from: Miles,
+  estimate: Miles,
+  fix: Miles? = none,
+  restated: Miles? = none,
+}
 
-pub fn Entry.belief(self) -> Miles { @fix else @estimate }
+pub fn Entry.belief(self) -> Miles { @fix else @restated else @estimate }
 
 // What's in sight at the end of a leg.
 pub type Lookout = open_sea | island | land
@@ -89,7 +95,7 @@ pub fn Flight.belief(self) -> Miles {
   // It comes from the log alone, so it gives nothing away.
   claim result == match @log.last() {
     none => @bird.sea.chart.start
-    some(entry) => entry.fix else entry.estimate
+    some(entry) => entry.fix else entry.restated else entry.estimate
   }
 
   if @log.last() is some(entry) { entry.belief() } else { @bird.sea.chart.start }
@@ -240,6 +246,18 @@ pub fn Flight.ignore_sighting(edit self) {
   @may_take_fix = false
 }
 
+// The start and a fix are known to be right, so there's nothing to mend there.
+pub fn Flight.can_restate(self) -> Bool {
+  @stage() is :steering(_) | :reckoning(..) and @log.last() is some(entry) and entry.fix is none
+}
+
+// Says where the student now believes the present leg begins. It's graded from there.
+pub fn Flight.restate(edit self, position: Miles) {
+  require @can_restate()
+
+  @log[@log.size - 1].restated = position
+}
+
 // A slip of the finger would otherwise throw off the rest of the flight. But after a sighting the
 // student knows the answer, so that estimate stands.
 pub fn Flight.can_retract(self) -> Bool {
@@ -258,7 +276,8 @@ pub fn Flight.can_retract(self) -> Bool {
   not @log.is_empty() and @stage() is :steering(_) and @bird.island_in_sight() is none
 }
 
-// Takes back the last estimate, so that it can be typed again. The leg isn't flown again.
+// Takes back the last estimate, so that it can be typed again, and any restatement under it. The
+// leg isn't flown again.
 pub fn Flight.retract_estimate(edit self) {
   require @can_retract()
 

@@ -53,13 +53,59 @@ test "the leg after a fix is graded from the fix, and earlier charges stand" {
   expect flight.charges() == Charges { wind: 20 }
 }
 
-type Guess { east: i16, north: i16, takes_fix: Bool }
+test "a slip that's mended by restating is charged once, before or after the heading" {
+  is_before_heading = each(true, false)
+  var flight = reckoned([at(100, 160)])
+  if is_before_heading { flight.restate(at(120, 160)) }
+  flight.steer(0)
+  if not is_before_heading { flight.restate(at(120, 160)) }
+  flight.log_estimate(at(120, 205))
+  expect flight.log[0].estimate == at(100, 160) and flight.log[1].from == at(120, 160)
+  expect flight.grade(0).charges == Charges { wind: 20 } and flight.grade(1).charges.total() == 0
+}
+
+test "a leg that begins at the start or a fix can't be restated, nor one that hasn't begun" {
+  var flight = Flight.new(strait())
+  expect not flight.can_restate()
+  flight.steer(0)
+  expect not flight.can_restate()
+
+  flight = reckoned([at(100, 160), at(100, 205)])
+  expect flight.stage() is :sighting(..) and not flight.can_restate()
+  takes_fix = each(true, false)
+  if takes_fix { flight.take_fix() } else { flight.ignore_sighting() }
+  expect flight.can_restate() == not takes_fix
+  flight.steer(0)
+  expect flight.can_restate() == not takes_fix
+  flight.log_estimate(at(0, 0))
+  expect flight.can_restate()
+
+  expect not reckoned([at(0, 0), at(0, 0), at(0, 0), at(0, 0)]).can_restate()
+}
+
+test "taking back an estimate takes back the restatement under it, and no earlier one" {
+  var flight = reckoned([at(100, 160), at(100, 205)])
+  flight.ignore_sighting()
+  flight.restate(at(120, 205))
+  flight.steer(0)
+  before = flight
+  flight.log_estimate(at(1, 2))
+  flight.restate(at(3, 4))
+  flight.retract_estimate()
+  expect flight == before and flight.belief() == at(120, 205)
+}
+
+type Guess { east: i16, north: i16, takes_fix: Bool, restated: (i16, i16)? }
 
 // Plays to the end, and uses the headings and the guesses again if they run out.
 fn played(number: u32, headings: [Bearing], guesses: [Guess]) -> Flight {
   var flight = Flight.new(ocean.invent(number))
   loop {
     turn = flight.log.size
+    if flight.can_restate() and guesses[turn % guesses.size].restated is some((east, north)) {
+      flight.restate(at(east, north))
+    }
+
     match flight.stage() {
       :steering(_) => flight.steer(headings[turn % headings.size])
       :reckoning(..) => {

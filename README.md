@@ -17,6 +17,7 @@ It needs a terminal of 80 by 24 or more, with a font that has braille dots.
 |-|-|
 | Steering | A heading from 0 to 360, then Enter. `u` lets you retype your last estimate |
 | Reckoning | Miles east, Enter, miles north, Enter. Tab switches between them |
+| Steering or reckoning | `b` lets you restate where the leg begins. Type it as an estimate, or leave with Escape |
 | At an island | Enter takes the fix, and `k` keeps your own reckoning |
 | After the flight | Up and Down choose a leg, and Enter studies it. `r` flies again, and `n` starts the next ocean |
 | At any time | `?` shows the method and a table of bearings, and `q` quits |
@@ -27,6 +28,11 @@ decimal one.
 
 The bird flies at 30 knots, and a wind is named for where it blows from. So 120 minutes on heading
 060° is 52 miles east and 30 north, and a wind from 000° at 10 knots adds 20 miles south.
+
+If you notice an earlier slip, press `b` and restate where the present leg begins. That's free, and
+the leg is graded from there, so the slip is charged only on the leg where you made it. If you jump to
+the right position without `b`, the jump is charged as a second error. You can't restate the first
+leg, or one that begins at a fix that you took.
 
 If you reckon that you're ashore and the bird isn't, you're told to try the route's course, from the
 start to the estuary. That can miss the coast if the bird has strayed far, but a true bearing would

@@ -9,6 +9,8 @@ pub type Dialog = help | confirm_quit
 pub data App {
   flight: Flight,
   form: Form = Form.for_heading(),
+  // While `form` takes a restatement, this is the form for the question that it interrupted.
+  interrupted: Form? = none,
   // Why the last key was refused, if it was.
   refusal: Refusal? = none,
   // The position in the log of the leg that's selected in the debrief.
@@ -19,8 +21,10 @@ pub data App {
 
 pub fn App.new(take sea: Ocean) -> App { App { flight: Flight.new(sea) } }
 
-// The form asks for a heading while the flight is steering, and for an estimate while it's
-// reckoning, so its answer is always the one that the flight is waiting for.
+pub fn App.is_restating(self) -> Bool { @interrupted is not none }
+
+// Unless it's taking a restatement, the form asks for a heading while the flight is steering, and
+// for an estimate while it's reckoning, so its answer is the one that the flight is waiting for.
 pub fn App.enter(edit self) {
   // A heading that's typed is the one that's flown, and an estimate is logged as it was typed.
   spec typed = old @form
@@ -58,6 +62,11 @@ pub fn App.enter(edit self) {
       @flight.steer(heading)
       @form = Form.for_estimate()
     }
+    :estimate(position) if @is_restating() => {
+      // allow(slow-guard): the stage is checked once for a key
+      @flight.restate(position)
+      @stop_restating()
+    }
     :estimate(position) => {
       // allow(slow-guard): the stage is checked once for a key
       @flight.log_estimate(position)
@@ -71,4 +80,15 @@ pub fn App.retype_estimate(edit self) {
   // allow(slow-guard): the stage is checked once for a key
   @flight.retract_estimate()
   @form = Form.for_estimate()
+}
+
+pub fn App.start_restating(edit self) {
+  require not @is_restating()
+
+  @interrupted = replace(edit @form, Form.for_estimate())
+}
+
+// Goes back to the question, with whatever had been typed there.
+pub fn App.stop_restating(edit self) {
+  @form = @interrupted.take() else panic("a question was interrupted")
 }

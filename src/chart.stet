@@ -82,7 +82,7 @@ fn background(edit plot: Plot, sea: Chart) {
   plot.grid()
 }
 
-// A fix shows as a break in the track.
+// A fix or a restatement shows as a break in the track.
 fn believed_track(edit plot: Plot, log: [Entry]) {
   for entry in log {
     plot.line(entry.from, entry.estimate, :dotted, styles.believed)

@@ -45,6 +45,8 @@ pub fn steering(edit app: App, spell: Spell) {
   if app.flight.can_retract() and ui.is_pressed(:char('u'), help: "retype last estimate") {
     app.retype_estimate()
   }
+
+  restate_key(edit app)
 }
 
 // A student who has reckoned their way ashore would otherwise turn back for the estuary, and
@@ -69,6 +71,7 @@ pub fn reckoning(edit app: App, leg: Leg, lookout: Lookout) {
   })
 
   form_keys(edit app, "log it")
+  restate_key(edit app)
 }
 
 fn question(lookout: Lookout, minutes: Int) -> Text {
@@ -77,6 +80,25 @@ fn question(lookout: Lookout, minutes: Int) -> Text {
     :island => "An island, after {minutes} minutes!\nFirst, where do you reckon you are?"
     :land => "Land below, after {minutes} minutes!\nWhere do you reckon you are?"
   }
+}
+
+fn restate_key(edit app: App) {
+  if app.flight.can_restate() and ui.is_pressed(:char('b'), help: "restate leg start") {
+    app.start_restating()
+  }
+}
+
+pub fn restating(edit app: App, wind: Wind, minutes: Int) {
+  layout(app.flight, "Leg {app.flight.log.size + 1}", app.form.estimate(), () => {
+    briefing(app.flight, wind, minutes)
+    ui.label("Restate where this leg begins:", style: styles.believed)
+    field(app.form, :east)
+    field(app.form, :north)
+    prompt(app, "It's free, and this leg is graded\nfrom there. Earlier charges stand.")
+  })
+
+  form_keys(edit app, "restate")
+  if ui.is_pressed(:escape, help: "cancel") { app.stop_restating() }
 }
 
 pub fn sighting(edit app: App, island: Island, position: Miles) {
@@ -168,6 +190,10 @@ fn log(flight: Flight) {
     )
     if entry.fix is some(fix) {
       ui.label("     fix from island{columns(fix)}", style: styles.land)
+    }
+
+    if entry.restated is some(position) {
+      ui.label("     restated       {columns(position)}", style: styles.believed)
     }
   })
 }

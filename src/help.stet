@@ -19,6 +19,11 @@ const example = """
   So from 100 E 100 N, you reach 152 E 110 N.
   """
 
+const mending = """
+  Noticed an earlier slip? Press b to restate where this leg begins.
+  It's free, and the leg is graded from there. Earlier charges stand.
+  """
+
 pub fn show() {
   ui.text(method)
   ui.label("")
@@ -31,6 +36,7 @@ pub fn show() {
 
   ui.label("")
   ui.text(example)
+  ui.text(mending, style: styles.believed)
 }
 
 // A row covers half of the compass.

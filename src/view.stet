@@ -44,6 +44,8 @@ pub fn show(edit app: App) {
 
   title_bar(app.flight)
   match app.flight.stage() {
+    :steering(spell) if app.is_restating() => cockpit.restating(edit app, spell.wind, spell.minutes)
+    :reckoning(leg, _) if app.is_restating() => cockpit.restating(edit app, leg.wind, leg.minutes)
     :steering(spell) => cockpit.steering(edit app, spell)
     :reckoning(leg, lookout) => cockpit.reckoning(edit app, leg, lookout)
     :sighting(island, position) => cockpit.sighting(edit app, island, position)

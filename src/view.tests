@@ -19,6 +19,7 @@ test "q asks first only if a flight would be lost" {
 test "the help fits on the screen, and leaves what was typed alone" {
   screen = screen_after("?")
   expect screen.contains("Type a heading") and screen.contains("you reach 152 E 110 N")
+  expect screen.contains("Press b to restate") and screen.contains("Earlier charges stand.")
   expect screen.contains("Bearing  180  195  210") and screen.contains("  east     0  -26  -50")
   expect screen_after("12?3" + each("\r", "?", "q", "\x1b")) == screen_after("12")
 }

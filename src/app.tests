@@ -1,4 +1,6 @@
 import ./grading { Charges }
+import ./plane { Miles }
+import ./samples
 import ./player { Player, screen_after }
 
 const escape = "\x1b"
@@ -86,4 +88,80 @@ test "b and u are ordinary characters in a restatement, and the help leaves it o
   expect screen.contains("East         1bu_")
   _ = player.press("?")
   expect player.press(escape) == screen
+}
+
+test "a restatement shows at the foot of a log that has filled its panel" {
+  var player = Player.new(ocean.invent(12))
+  _ = player.press("030\r700\r280\r".repeat(7))
+  expect player.press("b1, 2\r").lines()[21].contains("restated            1     2")
+}
+
+type Choices = List<u8> where it.size <= 12
+
+const form_keys = ["1", "20", "9999", "-", ".", ",", " ", "e", "\t", "\x7f", "\r", "\r"]
+
+test "a restatement is typed, refused and accepted as an estimate is" (choices: Choices) {
+  var estimating = slipped_on_ocean_12(), restating = slipped_on_ocean_12()
+  _ = estimating.press("100\r")
+  _ = restating.press(each("b", "100\rb"))
+  for key in choices.map(choice => form_keys[choice % form_keys.size]) + ["\r", "7", "\r"] {
+    (_, _) = (estimating.press(key), restating.press(key))
+    logged = estimating.app.flight.log.get(1)?.estimate
+    expect restating.app.flight.log[0].restated == logged
+    if logged is not none { return }
+    expect restating.app.form == estimating.app.form
+    expect restating.app.refusal == estimating.app.refusal
+  }
+}
+
+// Says what the student does on one leg. They make their slip in the estimate.
+type Turn { heading: plane.Bearing, slip: (i8, i8), is_mended_late: Bool, first_try: (i8, i8)? }
+
+// Restates where the leg begins, and expects nothing else to change.
+fn Player.restate(edit self, position: Miles) {
+  before = copy @app
+  _ = @press("b{position.east}, {position.north}\r")
+  flight = @app.flight
+  expect flight.belief() == position and @app.form == before.form
+  expect flight.stage() == before.flight.stage()
+  expect flight.minutes_left() == before.flight.minutes_left()
+  for index in 0..flight.log.size { expect flight.grade(index) == before.flight.grade(index) }
+}
+
+test "on any flight, each slip that's mended is charged once, on its own leg" (
+  number: u32,
+  turns: [Turn; 5],
+) {
+  sea = ocean.invent(number)
+  var player = Player.new(sea), truth = sea.chart.start, misses = List<Int>()
+  for index, turn in turns {
+    // The mending interrupts the heading or else the estimate, partway through its typing.
+    _ = player.press("{turn.heading}{if turn.is_mended_late { "\r0" } else { "" }}")
+    if index > 0 {
+      if turn.first_try is some((east, north)) { player.restate(samples.at(east, north)) }
+      player.restate(truth)
+    }
+
+    _ = player.press(if turn.is_mended_late { "\x7f" } else { "\r" })
+    :reckoning(leg, _) = player.app.flight.stage() else panic("an estimate follows a heading")
+    expect leg.heading == turn.heading
+    truth = truth.plus(leg.ground_run())
+    slip = samples.at(turn.slip.0, turn.slip.1)
+    misses.push(slip.length())
+    _ = player.press("{truth.east + slip.east}, {truth.north + slip.north}\r")
+    if player.app.flight.stage() is :sighting(..) { _ = player.press("k") }
+    if player.app.flight.stage() is :over(_) { break }
+  }
+
+  expect List.filled_by(misses.size, index => player.charges(index + 1).total()) == misses
+}
+
+test "Escape leaves a restatement, and changes nothing" (asked: Choices, restated: Choices) {
+  // Enter is left out, so that the question and the restatement both stay open.
+  keys = form_keys.filter(key => key != "\r")
+  var player = slipped_on_ocean_12()
+  _ = player.press(each("", "100\r") + asked.map(choice => keys[choice % keys.size]).join(""))
+  (before, screen) = (copy player.app, player.press(""))
+  _ = player.press("b" + restated.map(choice => keys[choice % keys.size]).join(""))
+  expect player.press(escape) == screen and player.app == before
 }

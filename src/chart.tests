@@ -31,3 +31,10 @@ test "every stage can be drawn on a screen of any size" (columns: u8, rows: u8, 
   var player = Player.new(strait(), (columns, rows % 64))
   _ = player.press(keys_to_landfall[..typed % (keys_to_landfall.size + 1)])
 }
+
+test "the believed track breaks at a restatement, and goes on from it" {
+  // The first leg runs along 100 N, and the second along 250 N, with nothing between them.
+  rows = screen_after("0\r200\r100\r" + "b200\r250\r" + "180\r20\r250\r").lines()
+  inked = rows.filter(row => row.char_list().any(cell => 0x2800 < Int(cell) <= 0x28ff))
+  expect inked.size == 2 and inked[0].contains("◆") and inked[1].contains("S")
+}

@@ -32,7 +32,7 @@ test "the help's example is right" {
 // Whole numbers are among the keys, so that a short run of them can reach the debrief.
 const strokes = [
   "0\r", "180\r", "120\r", "9999\r", "-9999\r", "7", "-", ".", "\r", "\t", "\x7f", "\x1b", "\x1b[A",
-  "\x1b[B", "k", "u", "r", "n", "q", "?",
+  "\x1b[B", "k", "u", "r", "n", "q", "?", "b", ",", " ",
 ]
 
 type Choices = List<u8> where it.size <= 60
@@ -46,7 +46,10 @@ test "no keys break the screen, at any stage or size" (
   _ = player.press(keys_to_landfall[..typed % (keys_to_landfall.size + 1)])
   for choice in choices {
     _ = player.press(strokes[choice % strokes.size])
-    expect (player.app.form.focus is :heading) == (player.app.flight.stage() is not :reckoning(..))
+    app = player.app
+    expect (app.form.focus is :heading)
+      == (app.flight.stage() is not :reckoning(..) and not app.is_restating())
+    if app.is_restating() { expect app.flight.can_restate() }
   }
 }
 
@@ -80,6 +83,13 @@ test "a student with a calculator is never more than a mile out on a leg, or tol
   for index in 0..flight.log.size { expect flight.grade(index).charges.total() <= 1 }
   expect screen.contains("Within rounding on every leg.") or screen.contains("Flawless")
   expect not screen.contains("Next time")
+}
+
+test "the wildest restatements can be charted, graded and studied" {
+  leg = "b-9999\r-9999\r" + "0\r9999\r9999\r"
+  keys = "0\r120\r160\r{leg}k{leg}{leg}"
+  expect screen_after(keys).contains("all  400    0 ")
+  expect screen_after(keys + "\x1b[B\r").contains("28250 nm +19998 +19953")
 }
 
 test "the wildest estimates can be logged, charted and studied" {
@@ -142,7 +152,14 @@ test "no cell of the screen depends on where the bird is, or on a wind that isn'
     truth = truth.plus(leg.ground_run())
     (east, north) = turn.slip else (0, 0)
     estimate = "{truth.east + east}\r{truth.north + north}"
-    (open, close) = [("?", "?"), ("q", "n"), ("u", "{estimate}\r"), ("\r", "\x7f")][turn.aside % 4]
+    (open, close) = [
+      ("?", "?"),
+      ("q", "n"),
+      ("u", "{estimate}\r"),
+      ("\r", "\x7f"),
+      ("b", "{truth.east}\r{truth.north}\r"),
+      ("b{estimate}", "\x1b"),
+    ][turn.aside % 6]
     for keys in [estimate, "\r", open, close] {
       if not compare_after(keys, edit one, edit other) { return }
     }

@@ -33,7 +33,8 @@ None.
 - Where the present leg begins can be restated while a heading or an estimate is asked for, but not
   on the first leg, or on one that begins at a fix that was taken.
 - A restatement is typed, refused and accepted as an estimate is. Enter or Escape then goes back to
-  the same question, with whatever was typed there. In its fields, `b` and `u` are ordinary characters.
+  the same question, with whatever was typed there. In its fields, `b` and `u` are ordinary
+  characters.
 - Restating is free, whatever is typed, and refunds nothing. The last restatement of a leg counts,
   wherever the leg's beginning is shown or used.
 - The estimate before a restatement stays in the log as typed, with one line marked "restated" under

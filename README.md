@@ -43,7 +43,7 @@ A proof covers every call that returns. That none panics is only tested.
 
 **The track**
 - The true track is the sum of its legs, each flown on the heading you typed in the wind you were
-  given. No estimate or fix moves the bird.
+  given. No estimate, fix or restatement moves the bird.
 - A leg's air run and its drift are each right to half a mile east and north, by a table of sines.
   The table itself is tested, at every degree.
 - A leg ends at the first lookout that finds land or a new island, or else when its wind does.
@@ -52,11 +52,12 @@ A proof covers every call that returns. That none panics is only tested.
 
 **What you type**
 - A character goes on the end of its field, and changes no other field. The exceptions are a second
-  decimal point, and a space that leads on to an empty North, which drops one comma directly before it.
+  decimal point, and a space that leads on to an empty North, which drops one comma that's directly
+  before it.
 - Backspace erases one digit at a time.
-- Enter flies or logs exactly the number that the fields spell, with 360 as north. It accepts every
-  whole number that's in range, and no other key steers or logs.
-- While a field holds a point or a comma, Enter flies and logs nothing, and keeps what was typed.
+- Enter flies, logs or restates exactly the number that the fields spell, with 360 as north. It
+  accepts every whole number that's in range, and no other key steers, logs or restates.
+- While a field holds a point or a comma, Enter takes nothing, and keeps what was typed.
 - An estimate stays as it was logged unless you take it back with `u`, which you can't at an island
   or at the end.
 
@@ -65,7 +66,7 @@ is drawn as the form holds it, are only tested.
 
 **The grade**
 - Each leg is graded from where you believed it began. Its error is only what it added to the gap
-  between your belief and the truth, so nothing is charged twice.
+  between your belief and the truth, so a slip that you carry on from isn't charged again.
 - On each leg the three causes add up exactly to the miss, which is the error's length to the nearest
   mile, and is zero only for the right answer.
 - The wind is blamed exactly when leaving it out or reversing it explains half of the miss or more,
@@ -77,6 +78,18 @@ is drawn as the form holds it, are only tested.
   advice on the cause with the largest total.
 
 That the screens draw these numbers and words in the right places is only tested.
+
+**Restating**
+- Only `b` opens a restatement, and its fields begin empty. Once it's accepted, the question comes
+  back with whatever you had typed there.
+- The leg is graded from your last restatement. If that's where the leg really began, and you log
+  where it really ended, the leg costs nothing, whatever you were charged before.
+- Restating doesn't move the bird, use a minute, or change what the flight's stage gives out. It
+  changes nothing that an earlier leg is graded from.
+- Taking back an estimate takes back the restatement under it, and nothing further up the log.
+
+Which legs offer `b`, that Escape leaves a restatement, and that the screens show the restated
+position, are only tested.
 
 **What's hidden**
 - The flight's stage gives out its track only once it has ended and your last estimate is in. Before
@@ -102,7 +115,7 @@ This leaves out what's lost to rounding on each leg, so it doesn't prove landfal
   program would panic if it fell short. Tests try 300,000 numbers, the strongest wind dead ahead, and
   a student who has only the screen and a calculator.
 - That no cause's charge is negative.
-- That the form asks for what the flight is waiting for.
+- That the form asks for what the flight is waiting for, or for a restatement that it allows.
 
 ## What's only tested
 Besides what's named above:

@@ -28,6 +28,7 @@ pub fn App.is_restating(self) -> Bool { @interrupted is not none }
 pub fn App.enter(edit self) {
   // A heading that's typed is the one that's flown, and an estimate is logged as it was typed.
   spec typed = old @form
+  spec was_restating = old @interrupted is not none
   claim every heading: Bearing {
     if typed.offers_heading(heading) and not typed.has_decimal_mark() {
       @flight.headings() == (old @flight).headings() + [heading] and @flight.log == old @flight.log
@@ -35,21 +36,34 @@ pub fn App.enter(edit self) {
   }
 
   claim every estimate: Miles {
-    if typed.offers_estimate(estimate) and not typed.has_decimal_mark() {
+    if typed.offers_estimate(estimate) and not typed.has_decimal_mark() and not was_restating {
       @flight.log.size == (old @flight.log).size + 1
         and @flight.log.last()?.estimate == estimate
         and @flight.headings() == (old @flight).headings()
     }
   }
 
-  // Nothing else is flown or logged, and no number with a point or a comma is.
+  // A restatement is taken as it was typed, in place of being logged, and the question comes back.
+  claim every position: Miles {
+    if typed.offers_estimate(position) and not typed.has_decimal_mark() and was_restating {
+      @flight.belief() == position
+        and @flight.log.size == (old @flight.log).size
+        and @flight.headings() == (old @flight).headings()
+        and some(@form) == old @interrupted
+        and @interrupted is none
+    }
+  }
+
+  // Nothing else is flown, logged or restated, and no number with a point or a comma is.
   claim @flight == old @flight
     or (any heading: Bearing { typed.offers_heading(heading) })
     or (any estimate: Miles { typed.offers_estimate(estimate) })
   claim if typed.has_decimal_mark() { @flight == old @flight and @form == typed }
 
   // No digit is left over to become part of the next number.
-  claim @flight == old @flight or every field: Field { @form.text(field).is_empty() }
+  claim @flight == old @flight
+    or (was_restating and some(@form) == old @interrupted)
+    or every field: Field { @form.text(field).is_empty() }
 
   answer = @form.enter() catch refusal {
     @refusal = refusal
@@ -85,10 +99,16 @@ pub fn App.retype_estimate(edit self) {
 pub fn App.start_restating(edit self) {
   require not @is_restating()
 
+  // The fields open empty, and what was typed for the question is kept.
+  claim @flight == old @flight and @interrupted == some(old @form)
+  claim @form.focus is :east and every field: Field { @form.text(field).is_empty() }
+
   @interrupted = replace(edit @form, Form.for_estimate())
 }
 
 // Goes back to the question, with whatever had been typed there.
 pub fn App.stop_restating(edit self) {
+  claim @flight == old @flight and some(@form) == old @interrupted and @interrupted is none
+
   @form = @interrupted.take() else panic("a question was interrupted")
 }

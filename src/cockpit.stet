@@ -83,6 +83,11 @@ fn question(lookout: Lookout, minutes: Int) -> Text {
 }
 
 fn restate_key(edit app: App) {
+  // A restatement is opened only when the student asks, and only where one is allowed.
+  claim before App.start_restating(asked) {
+    asked.flight.can_restate() and last ui.is_pressed(key) returned true and key == :char('b')
+  }
+
   if app.flight.can_restate() and ui.is_pressed(:char('b'), help: "restate leg start") {
     app.start_restating()
   }
@@ -155,7 +160,7 @@ fn prompt(app: App, text: Str) {
 }
 
 fn form_keys(edit app: App, enter_help: Str) {
-  // No key but Enter flies or logs anything.
+  // No key but Enter flies, logs or restates anything.
   claim before App.enter(_) { last ui.is_pressed(key) returned true and key == :enter }
 
   // Some terminals send Backspace as Ctrl-H.

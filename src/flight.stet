@@ -57,10 +57,12 @@ pub type Flight { bird: Bird, pub readonly log: List<Entry>, may_take_fix: Bool 
     @bird.sea == old @bird.sea and (old @bird.legs).is_prefix_of(@bird.legs)
   }
 
-  // An estimate stays as it was typed, unless the student takes it back.
+  // An estimate stays as it was typed, and is graded from the same place, unless the student takes
+  // it back.
   claim every method except [retract_estimate] {
-    (old @log).size <= @log.size
-      and every i, entry in old @log { @log[i].estimate == entry.estimate }
+    (old @log).size <= @log.size and every i, entry in old @log {
+      @log[i].estimate == entry.estimate and @log[i].from == entry.from
+    }
   }
 
 pub fn Flight.new(take sea: Ocean) -> Flight { Flight { bird: Bird.new(sea), log: [] } }
@@ -118,6 +120,15 @@ pub fn Flight.grade(self, index: Size) -> Grade {
   claim result == grading.grade(entry.leg, entry.from, entry.estimate)
 
   grading.grade(@log[index].leg, @log[index].from, @log[index].estimate)
+}
+
+// A student who puts their belief right, and makes no new slip, pays nothing more for the old one.
+pub proof fn mended_slip_is_not_charged_again(flight: Flight, index: Size) {
+  require index < flight.log.size
+  require index > 0 and flight.log[index - 1].restated == flight.bird.track[index]
+  require flight.log[index].estimate == flight.bird.track[index + 1]
+
+  claim if flight.grade(index) returns grade { grade.charges.total() == 0 }
 }
 
 pub fn Flight.charges(self) -> Charges {
@@ -219,6 +230,7 @@ pub fn Flight.log_estimate(edit self, estimate: Miles) {
   claim @bird == old @bird
   claim @belief() == estimate and @log[..@log.size - 1] == old @log
   claim @log.last() is some(entry) and entry.estimate == estimate and entry.fix is none
+  claim @log[@log.size - 1].restated is none
 
   // An island that's in sight always offers a fix, unless the flight is over.
   claim if @bird.island_in_sight() is not none { @stage() is :sighting(..) | :over(_) }
@@ -254,6 +266,20 @@ pub fn Flight.can_restate(self) -> Bool {
 // Says where the student now believes the present leg begins. It's graded from there.
 pub fn Flight.restate(edit self, position: Miles) {
   require @can_restate()
+
+  // The position replaces any earlier restatement of this leg, and nothing else in the log changes.
+  spec last = (old @log).size - 1
+  claim @belief() == position
+  claim @log == (old @log)[..last] + [Entry { ..(old @log)[last], restated: position }]
+
+  // The bird doesn't move, no minute is used, and the student is told nothing new.
+  claim @bird == old @bird and @stage() == (old self).stage()
+  claim @minutes_left() == (old self).minutes_left()
+
+  // It's free, and it refunds nothing, since each leg's grade follows from these three alone.
+  claim every i, entry in old @log {
+    @log[i].leg == entry.leg and @log[i].from == entry.from and @log[i].estimate == entry.estimate
+  }
 
   @log[@log.size - 1].restated = position
 }

@@ -13,14 +13,16 @@ import ./form { Form }
 import ./ocean
 import ./view
 
-// Every heading and estimate comes through the form, so no screen can fly or log a number of its
-// own.
+// Every heading, estimate and restatement comes through the form, so no screen can fly or log a
+// number of its own.
 claim never uses Flight.steer except [App.enter]
 claim never uses Flight.log_estimate except [App.enter]
+claim never uses Flight.restate except [App.enter]
 
 // These are reached only through the functions whose claims say which key does each.
 claim never uses App.enter except [cockpit.form_keys]
 claim never uses Form.type_char except [cockpit.type_into]
+claim never uses App.start_restating except [cockpit.restate_key]
 claim never uses App.retype_estimate except [cockpit.steering]
 claim never uses Flight.retract_estimate except [App.retype_estimate]
 

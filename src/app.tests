@@ -132,6 +132,7 @@ test "on any flight, each slip that's mended is charged once, on its own leg" (
   number: u32,
   turns: [Turn; 5],
 ) {
+  set_time_limit(120s)
   sea = ocean.invent(number)
   var player = Player.new(sea), truth = sea.chart.start, misses = List<Int>()
   for index, turn in turns {

@@ -17,6 +17,10 @@ None.
    comma, a stray character or a digit too many is never taken as another number.
 8. Restating never moves the bird, uses a minute, shows anything of the true track, or changes an
    earlier leg's charge.
+9. My heading is graded only from what the screen showed when I flew it. A slip in my reckoning is
+   never charged again as bad steering, and nothing I do afterward changes the verdict.
+10. Choosing a target never moves the bird, uses a minute, shows anything of the true track, or
+    changes a charge in miles.
 
 ## Other rules
 - The ocean is a flat grid. A leg's air run and its drift are each rounded to whole miles east and
@@ -28,13 +32,14 @@ None.
 - A bird that never finds land tires with the last wind, and is debriefed all the same.
 - An island that's still in sight when the next leg ends gives another fix.
 - The estimate comes before the fix, and is graded as it was typed. A fix refunds no earlier charge.
-- No grade is shown during the flight, since it would give the true track away.
+- No grade is shown during the flight, since it would give the true track away. Nor is a verdict or
+  a best heading.
 - An estimate can be retyped until the next heading is flown, but not at an island or at the end.
 - Where the present leg begins can be restated while a heading or an estimate is asked for, but not
   on the first leg, or on one that begins at a fix that was taken.
 - A restatement is typed, refused and accepted as an estimate is. Enter or Escape then goes back to
-  the same question, with whatever was typed there. In its fields, `b` and `u` are ordinary
-  characters.
+  the same question, with whatever was typed there. In its fields, `b`, `t` and `u` are
+  ordinary characters.
 - Restating is free, whatever is typed, and refunds nothing. The last restatement of a leg counts,
   wherever the leg's beginning is shown or used.
 - The estimate before a restatement stays in the log as typed, with one line marked "restated" under
@@ -60,10 +65,35 @@ None.
 - When a leg misses by exactly 1 nm, the study screen's only remark is "Within rounding." The mile is
   still charged to its cause, which may be the wind.
 - A flight's total is the sum of its legs' misses. The final gap can be smaller, since misses cancel.
-- A flight with no miss is "Flawless". If its worst leg misses by exactly 1 nm, the debrief says
-  "Within rounding on every leg.", whatever the total, and still lists and totals the miles. If any
-  leg misses by 2 nm or more, it gives advice on the cause with the largest total. A tie goes to
-  wind, and then to direction.
-- If the reckoning is ashore and the bird isn't, the hint is "No land yet, whatever you reckon. Try
-  the route's course, 111°.", with that ocean's course, wherever the bird really is.
+- A flight with no miss is "Flawless" if it made landfall and every graded leg's steering is good.
+  Any other with no miss is told "Your reckoning was exact."
+- If a flight's worst leg misses by exactly 1 nm, the debrief says "Within rounding on every leg.",
+  whatever the total, and still lists and totals the miles. If any leg misses by 2 nm or more, it
+  gives advice on the cause with the largest total. A tie goes to wind, and then to direction.
+- If the target is the estuary, and the reckoning is ashore and the bird isn't, the hint is "No land
+  yet, whatever you reckon. Try the route's course, 111°.", with that ocean's course, wherever the
+  bird really is. For an island it's "Steer for Gannet Isle, and allow for the wind.", even ashore.
+- Each leg's target begins as the estuary. While a heading is asked for, `t` steps through the
+  islands, nearest to the start first, and back to the estuary, and keeps what was typed.
+- The target stays in its leg's panel until the estimate is logged, and through a restatement. `u`
+  brings back the last leg's target, and the leg after it begins again with the estuary.
+- A leg's course is the target's bearing as it was shown when the heading was flown, or the route's
+  course if the hint gave that. An island that's "right here" gives none, and that leg's steering
+  isn't graded or counted.
+- The crosswind is knots × sin(wind from − course), and the best heading is the course plus
+  arcsin(crosswind ÷ 30), to the nearest degree. A heading is off by the smaller turn from that, and
+  180° counts as rightward.
+- A heading within 3° of the best is "good". Otherwise one within 3° of the course is "no allowance",
+  and one within 3° of the best heading's mirror image about the course is "wrong side". If both fit,
+  the nearer wins, and a tie goes to "no allowance". Anything else is "wide".
+- `s` switches the debrief and the study screen between the reckoning and the steering, and keeps the
+  selected leg. Each debrief opens on the reckoning.
+- Unless every graded leg is good, the steering view gives advice on the commonest other verdict. A
+  tie goes to "no allowance", and then to "wrong side".
+- The picture of a leg's steering shows directions, and has no scale.
+- The help opens at its steering page while a heading is asked for or steering is reviewed, and
+  otherwise at reckoning, as it does in a restatement. Left and Right each turn to the other page.
+- The steering page's table begins at 0°, so that its nearest column is always "good".
+- That page repeats the leg's course and wind, and once the heading is flown, that's the course that
+  it's graded on. At a sighting there's no leg to repeat.
 - Nothing is saved, so `q` asks before it abandons a flight.

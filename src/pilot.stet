@@ -1,7 +1,8 @@
 // A navigator who never slips, and who flies each ocean before a student is given it.
 import ./bird { Bird }
-import ./ocean { Ocean, airspeed_knots }
+import ./ocean { Ocean }
 import ./plane { Bearing }
+import ./steering
 
 // A student could steer the same way, since it takes only the stated wind and an exact reckoning.
 pub fn can_cross(sea: Ocean) -> Bool {
@@ -10,11 +11,8 @@ pub fn can_cross(sea: Ocean) -> Bool {
   bird.has_landed()
 }
 
-// Solves the wind triangle, so that the bird moves straight toward the estuary.
+// On this heading, the bird moves straight toward the estuary.
 pub fn best_heading(bird: Bird) -> Bearing {
-  wind = bird.ahead[0].wind
   course = bird.sea.chart.estuary.minus(bird.position()).bearing() else panic("it has landed")
-  crosswind = F64(wind.knots) * F64(wind.from - course).to_radians().sin()
-  correction = (crosswind / F64(airspeed_knots)).asin().to_degrees().round()
-  plane.turned(course, i32(correction.to_int() else panic("the wind is faster than the bird")))
+  steering.best_heading(course, bird.ahead[0].wind)
 }

@@ -59,6 +59,15 @@ pub fn Miles.bearing(self) -> Bearing? {
 
 pub fn turned(bearing: Bearing, degrees: i32) -> Bearing { (bearing + degrees).floor_mod(360) }
 
+// Degrees to the right, or to the left if it's below zero.
+pub type Turn = Int where -180 < it <= 180
+
+// Returns the smaller turn from one bearing to another. A half turn is to the right.
+pub fn turn(from: Bearing, to: Bearing) -> Turn {
+  rightward = (to - from).floor_mod(360)
+  if rightward <= 180 { rightward } else { rightward - 360 }
+}
+
 const sine_scale = 1_000_000
 
 type Sine = Int where -sine_scale <= it <= sine_scale

@@ -4,6 +4,8 @@ import ./bird { Bird, Leg }
 import ./grading { Charges, Grade }
 import ./ocean { Chart, Island, Ocean, Spell }
 import ./plane { Bearing, Miles }
+import ./steering { Steering }
+import ./target { Aim, Target }
 
 // A line of the log. `from` is where the student believed the leg began. Afterward they may take a
 // `fix` from an island, or else give a `restated` position for the next leg to begin at.
@@ -29,7 +31,16 @@ pub type Stage =
   | sighting(island: Island, position: Miles)
   | over(Outcome)
 
-pub type Flight { bird: Bird, pub readonly log: List<Entry>, may_take_fix: Bool = false }
+pub type Flight {
+  bird: Bird,
+  pub readonly log: List<Entry>,
+  // What the student was told to steer as each leg was flown. It's kept apart from the log, which
+  // they can take back or restate afterward.
+  pub readonly aims: List<Aim> = [],
+  may_take_fix: Bool = false,
+}
+  claim @aims.size == @bird.legs.size
+
   // The log has each leg that was flown, apart from one that's waiting for its estimate.
   claim @log.size <= @bird.legs.size <= @log.size + 1
     and every i in 0..@log.size { @log[i].leg == @bird.legs[i] }
@@ -162,6 +173,14 @@ pub fn Flight.worst_miss(self) -> Int {
   worst
 }
 
+// A leg that had no course isn't graded.
+pub fn Flight.steering(self, index: Size) -> Steering? {
+  require index < @aims.size
+
+  leg = @bird.legs[index]
+  steering.grade(try @aims[index].course, leg.wind, leg.heading)
+}
+
 pub fn Flight.stage(self) -> Stage {
   // The track is shown exactly when the flight has ended and every estimate is in.
   claim (result is :over(_))
@@ -207,7 +226,7 @@ fn Flight.lookout(self) -> Lookout {
   if @bird.island_in_sight() is none { :open_sea } else { :island }
 }
 
-pub fn Flight.steer(edit self, heading: Bearing) {
+pub fn Flight.steer(edit self, heading: Bearing, target: Target = :estuary) {
   require @stage() is :steering(_)
 
   // The bird flies the heading that was typed, in the wind that was stated.
@@ -221,6 +240,7 @@ pub fn Flight.steer(edit self, heading: Bearing) {
   claim @log == old @log
 
   @may_take_fix = false
+  @aims.push(target.aim(@bird.sea.chart, @belief()))
   @bird.fly(heading)
 }
 

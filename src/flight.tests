@@ -95,6 +95,31 @@ test "taking back an estimate takes back the restatement under it, and no earlie
   expect flight == before and flight.belief() == at(120, 205)
 }
 
+test "a heading is graded from where the leg was believed to begin, however wrongly" {
+  var flight = reckoned([at(20, 300)])
+  flight.steer(90)
+  expect flight.steering(1) == Steering { course: 90, best: 90, off: 0, verdict: :good }
+}
+
+test "restating or retyping after the heading doesn't change its grade" {
+  var flight = reckoned([at(20, 300)])
+  flight.steer(180)
+  graded = flight.steering(1)
+  flight.restate(at(120, 160))
+  flight.log_estimate(at(120, 40))
+  expect flight.steering(1) == graded
+  flight.retract_estimate()
+  flight.log_estimate(at(0, 0))
+  expect flight.steering(1) == graded and graded?.course == 90
+}
+
+test "a leg for an island that's right here isn't graded" {
+  island = strait().chart.islands[0]
+  var flight = reckoned([island.position])
+  flight.steer(0, :island(island))
+  expect flight.steering(0) is not none and flight.steering(1) is none
+}
+
 type Guess { east: i16, north: i16, takes_fix: Bool, restated: (i16, i16)? }
 
 // Plays to the end, and uses the headings and the guesses again if they run out.

@@ -3,6 +3,7 @@ import ./flight { Flight }
 import ./form { Field, Form, Refusal }
 import ./ocean { Ocean }
 import ./plane { Bearing, Miles }
+import ./target { Aim, Target }
 
 pub type Dialog = help | confirm_quit
 
@@ -11,6 +12,8 @@ pub data App {
   form: Form = Form.for_heading(),
   // While `form` takes a restatement, this is the form for the question that it interrupted.
   interrupted: Form? = none,
+  // The target for the next heading that's flown.
+  target: Target = :estuary,
   // Why the last key was refused, if it was.
   refusal: Refusal? = none,
   // The position in the log of the leg that's selected in the debrief.
@@ -22,6 +25,14 @@ pub data App {
 pub fn App.new(take sea: Ocean) -> App { App { flight: Flight.new(sea) } }
 
 pub fn App.is_restating(self) -> Bool { @interrupted is not none }
+
+// The present leg's target and course, which are settled once its heading is flown.
+pub fn App.aim(self) -> Aim {
+  if @flight.aims.get(@flight.log.size) is some(flown) { return flown }
+  @target.aim(@flight.chart(), @flight.belief())
+}
+
+pub fn App.next_target(edit self) { @target = @target.next(@flight.chart()) }
 
 // Unless it's taking a restatement, the form asks for a heading while the flight is steering, and
 // for an estimate while it's reckoning, so its answer is the one that the flight is waiting for.
@@ -73,7 +84,8 @@ pub fn App.enter(edit self) {
   match answer {
     :heading(heading) => {
       // allow(slow-guard): the stage is checked once for a key
-      @flight.steer(heading)
+      @flight.steer(heading, @target)
+      @target = :estuary
       @form = Form.for_estimate()
     }
     :estimate(position) if @is_restating() => {
@@ -93,6 +105,7 @@ pub fn App.enter(edit self) {
 pub fn App.retype_estimate(edit self) {
   // allow(slow-guard): the stage is checked once for a key
   @flight.retract_estimate()
+  @target = :estuary
   @form = Form.for_estimate()
 }
 

@@ -9,6 +9,7 @@ import ./form { Field, Form }
 import ./ocean { Island, Spell, Wind }
 import ./plane { Miles }
 import ./styles
+import ./target { Aim }
 import ./wording { right }
 
 const label_width = 12
@@ -34,36 +35,36 @@ pub fn steering(edit app: App, spell: Spell) {
   }
 
   layout(app.flight, "Leg {app.flight.log.size + 1}", none, () => {
-    briefing(app.flight, spell.wind, spell.minutes)
+    briefing(app, spell.wind, spell.minutes)
     field(app.form, :heading)
     ui.label("")
     ui.label("")
-    prompt(app, steering_hint(app.flight))
+    prompt(app, steering_hint(app.aim()))
   })
 
   form_keys(edit app, "fly")
-  if app.flight.can_retract() and ui.is_pressed(:char('u'), help: "retype last estimate") {
+  if ui.is_pressed(:char('t'), help: "target") { app.next_target() }
+  if app.flight.can_retract() and ui.is_pressed(:char('u'), help: "retype estimate") {
     app.retype_estimate()
   }
 
   restate_key(edit app)
 }
 
-// A student who has reckoned their way ashore would otherwise turn back for the estuary, and
-// circle at sea until the bird tires. A true bearing to the coast would give the track away.
-fn steering_hint(flight: Flight) -> Text {
-  sea = flight.chart()
-  if sea.is_land(flight.belief()) {
-    course = sea.estuary.minus(sea.start).bearing() else panic("the route has a length")
+fn steering_hint(aim: Aim) -> Text {
+  if aim.is_route_course and aim.course is some(course) {
     return "No land yet, whatever you reckon. Try the route's course, {wording.degrees(course)}."
   }
 
-  "Steer for the estuary, and allow for the wind."
+  match aim.target {
+    :estuary => "Steer for the estuary, and allow for the wind."
+    :island(island) => "Steer for {island.name}, and allow for the wind."
+  }
 }
 
 pub fn reckoning(edit app: App, leg: Leg, lookout: Lookout) {
   layout(app.flight, "Leg {app.flight.log.size + 1}", app.form.estimate(), () => {
-    briefing(app.flight, leg.wind, leg.minutes)
+    briefing(app, leg.wind, leg.minutes)
     fact("Heading", wording.degrees(leg.heading))
     field(app.form, :east)
     field(app.form, :north)
@@ -95,7 +96,7 @@ fn restate_key(edit app: App) {
 
 pub fn restating(edit app: App, wind: Wind, minutes: Int) {
   layout(app.flight, "Leg {app.flight.log.size + 1}", app.form.estimate(), () => {
-    briefing(app.flight, wind, minutes)
+    briefing(app, wind, minutes)
     ui.label("Restate where this leg begins:", style: styles.believed)
     field(app.form, :east)
     field(app.form, :north)
@@ -126,11 +127,12 @@ pub fn sighting(edit app: App, island: Island, position: Miles) {
   if ui.is_pressed(:char('k'), help: "keep my reckoning") { app.flight.ignore_sighting() }
 }
 
-fn briefing(flight: Flight, wind: Wind, minutes: Int) {
-  estuary = flight.chart().estuary
-  fact("Leg begins", wording.position(flight.belief()), styles.believed)
-  fact("Estuary", wording.position(estuary), styles.land)
-  fact("  from there", wording.bearing_and_range(estuary.minus(flight.belief())), styles.land)
+fn briefing(app: App, wind: Wind, minutes: Int) {
+  (aim, belief) = (app.aim(), app.flight.belief())
+  place = aim.target.position(app.flight.chart())
+  fact("Leg begins", wording.position(belief), styles.believed)
+  fact(aim.target.name(), wording.position(place), styles.land)
+  fact("  from there", wording.bearing_and_range(place.minus(belief)), styles.land)
   fact("Airspeed", "{ocean.airspeed_knots} knots")
   fact("Wind", wording.wind(wind), styles.strong)
   fact("Time", "{minutes} minutes", styles.strong)

@@ -1,6 +1,7 @@
 import ./player { Player, keys_to_landfall, keys_to_sighting, screen_after }
 import ./plane
 import ./samples
+import ./steering { Steering }
 
 test "a leg begins with its wind, its minutes and where it's believed to begin" {
   screen = screen_after("")
@@ -207,7 +208,7 @@ fn Typing.keys(self, commands: Str) -> Text {
 }
 
 test "the heading that's flown is the one that the keys spell, or none is" (typing: Typing) {
-  keys = typing.keys(commands: "?q")
+  keys = typing.keys(commands: "?qt")
   var player = Player.new(samples.strait())
   _ = player.press("{keys}\r")
   if keys.trim().to_int() is some(degrees) and 0 <= degrees <= 360 {
@@ -235,7 +236,7 @@ test "every character that isn't a command shows in its field, and Backspace era
   var player = Player.new(samples.strait())
   screen = player.press("{before}1")
   for byte in u8('!')..=u8('~') {
-    if byte is '?' | 'q' { continue }
+    if byte is '?' | 'q' or (byte == 't' and title == "Heading") { continue }
     expect player.press("{Char(byte)}").contains("{title.pad_end(12)} 1{Char(byte)}_")
     expect player.press("\x7f") == screen
   }
@@ -351,4 +352,51 @@ test "wherever the bird is, a reckoning that's ashore gets only the route's cour
     screen = player.press(if player.app.flight.stage() is :sighting(..) { "k" } else { "" })
     expect hint(screen) == "No land yet, whatever you reckon. Try the route's course, {course}."
   }
+}
+
+test "t steps through the targets, and keeps what was typed" {
+  var player = Player.new(ocean.invent(12))
+  first = player.press("8")
+  noddy = player.press("t")
+  expect noddy.contains("Noddy Atoll  295 E  517 N") and noddy.contains("084°, 157 nm")
+  expect noddy.contains("Heading      8_") and not noddy.contains("663 E")
+  gannet = player.press("t")
+  expect gannet.contains("Gannet Isle  371 E  382 N") and gannet.contains("117°, 260 nm")
+  expect hint(gannet) == "Steer for Gannet Isle, and allow for the wind."
+  expect player.press("t").contains("│ Fulmar Key   ")
+  expect player.press("t") == first and player.press("t") == noddy
+}
+
+test "a target lasts until its leg is logged, and t is then an ordinary character" {
+  var player = Player.new(ocean.invent(12))
+  screen = player.press("8t3\rt")
+  expect screen.contains("East         t_") and screen.contains("Noddy Atoll  295 E  517 N")
+  expect player.press("\x7f282, 515\r").contains("It's Noddy Atoll!")
+  expect player.press("t\r").contains("Estuary      663 E  299 N")
+  expect player.app.flight.steering(0) == Steering { course: 84, best: 83, off: 0, verdict: :good }
+}
+
+test "a target lasts through a restatement, where t is an ordinary character" {
+  var player = Player.new(ocean.invent(12))
+  screen = player.press("111\r275, 457\r" + "ttbt")
+  expect screen.contains("East         t_") and screen.contains("Gannet Isle  371 E  382 N")
+  expect player.press("\x7f371, 482\r").contains("from there 180°, 100 nm")
+}
+
+test "u brings back the last leg's target, and the next leg begins with the estuary again" {
+  expect screen_after("t0\r100\r160\ru") == screen_after("t0\r")
+  expect screen_after("0\r100\r160\rtu") == screen_after("0\r")
+  expect screen_after("0\r100\r160\rtu100\r160\r") == screen_after("0\r100\r160\r")
+}
+
+test "a student who reckons that they're ashore can still steer for an island" {
+  screen = screen_after("0\r129\r317\rt")
+  expect hint(screen) == "Steer for Tern Rock, and allow for the wind."
+  expect screen.contains("180°, 100 nm")
+}
+
+test "the line of keys offers t only with a heading, and still fits" {
+  expect screen_after("0\r100\r160\r").lines()[23].trim_end()
+    == "enter fly  t target  u retype estimate  b restate leg start  ? help  q quit"
+  expect not screen_after("0\r100\r160\r" + each("0\r", "b")).contains("t target")
 }

@@ -53,7 +53,7 @@ pub fn show(edit app: App) {
     :over(outcome) => debrief.show(edit app, outcome)
   }
 
-  if ui.is_pressed(:char('?'), help: "how to reckon") { app.dialog = :help }
+  if ui.is_pressed(:char('?'), help: "help") { app.dialog = :help }
   if ui.is_pressed(:char('q'), help: "quit") { ask_to_quit(edit app) }
 
   // The form takes any character, so it has to come after the commands.

@@ -42,9 +42,12 @@ fn summary(flight: Flight, outcome: Outcome) {
   place = if outcome.has_landed { "Ashore" } else { "Worn out" }
   ui.label("{place} {end.minus(flight.chart().estuary).length()} nm from the estuary,")
   ui.label("{end.minus(flight.belief()).length()} nm from where you reckoned.")
+  verdicts = flight.verdicts()
+  good = verdicts.count(verdict => verdict is :good)
+  ui.label("Steered well on {good} of {verdicts.size.with_noun("leg", "legs")}.")
   ui.label("")
   bars(flight.charges())
-  ui.text(advice(flight).text, style: styles.faint)
+  ui.text(advice(flight, outcome.has_landed).text, style: styles.faint)
 }
 
 pub fn bars(charges: Charges) {
@@ -68,16 +71,17 @@ fn bar(name: Str, miles: Size, total: Int) {
 
 table Advice      | text: Str {
   flawless        | "Flawless. A godwit would follow you anywhere."
+  exact           | "Your reckoning was exact."
   within_rounding | "Within rounding on every leg."
   wind            | "Next time, add the drift. It points away from where the wind is from."
   direction       | "Next time, check the signs, and that sine is east, cosine north."
   distance        | "Next time, halve the minutes: at 30 knots, that's the air run in miles."
 }
 
-fn advice(flight: Flight) -> Advice {
+fn advice(flight: Flight, has_landed: Bool) -> Advice {
   // Praise is for a flight with no miss, and nobody is told off unless a leg misses by 2 nm or
   // more.
-  claim (result is :flawless) == (flight.worst_miss() == 0)
+  claim (result is :flawless | :exact) == (flight.worst_miss() == 0)
   claim (result is :within_rounding) == (flight.worst_miss() == 1)
 
   // Advice is on the cause with the largest total. A tie goes to wind, and then to direction.
@@ -87,11 +91,15 @@ fn advice(flight: Flight) -> Advice {
     :wind => totals.wind == largest
     :direction => totals.direction == largest and totals.wind < largest
     :distance => totals.distance == largest and max(totals.wind, totals.direction) < largest
-    :flawless | :within_rounding => true
+    :flawless | :exact | :within_rounding => true
   }
 
   (charges, worst_miss) = (flight.charges(), flight.worst_miss())
-  if worst_miss == 0 { return :flawless }
+  if worst_miss == 0 {
+    has_steered_well = flight.verdicts().all(verdict => verdict is :good)
+    return if has_landed and has_steered_well { :flawless } else { :exact }
+  }
+
   if worst_miss <= rounding_miles { return :within_rounding }
   if charges.wind >= max(charges.direction, charges.distance) { return :wind }
   if charges.direction >= charges.distance { :direction } else { :distance }

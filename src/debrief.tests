@@ -1,4 +1,4 @@
-import ./player { Player, keys_to_landfall, screen_after }
+import ./player { Player, badly_steered, keys_to_landfall, screen_after, well_steered }
 import ./samples { at }
 import ./plane
 
@@ -31,7 +31,7 @@ test "nothing is graded on the screen before the last estimate" {
 test "a bird that never finds land is debriefed too" {
   screen = screen_after("180\r120\r40\r" + "180\r120\r-80\r" + "180\r120\r-170\r")
   expect screen.contains("Down at sea") and screen.contains("Worn out 470 nm from the estuary")
-  expect screen.contains("Flawless") and screen.contains("strength for 0h00")
+  expect screen.contains("Your reckoning was exact.") and screen.contains("strength for 0h00")
 }
 
 test "the same ocean can be flown again, or the next one" {
@@ -65,8 +65,8 @@ test "a mile on every leg is within rounding, and is still listed and totalled" 
   expect screen.contains("Wrong distance  ■■■■■■■■■■     4 nm")
 }
 
-test "no miss is flawless, and one of two miles or more gets advice" {
-  expect debrief_of_ocean_12(283, 500).contains("Flawless")
+test "no miss is exact, and one of two miles or more gets advice" {
+  expect debrief_of_ocean_12(283, 500).contains("Your reckoning was exact.")
   expect debrief_of_ocean_12(284, 502).contains("Next time, check the signs")
   expect debrief_of_ocean_12(259, 501).contains("Next time, add the drift")
   expect debrief_of_ocean_12(285, 500).contains("Next time, halve the minutes")
@@ -96,7 +96,9 @@ test "on any flight, the worst leg decides whether there's advice" (
   }
 
   screen = player.press("")
-  expect screen.contains("Flawless") == (worst == 0)
+  is_perfect = screen.contains("Landfall") and player.app.flight.verdicts().all(one => one is :good)
+  expect screen.contains("Flawless") == (worst == 0 and is_perfect)
+  expect screen.contains("Your reckoning was exact.") == (worst == 0 and not is_perfect)
   expect screen.contains("Within rounding on every leg.") == (worst == 1)
   expect screen.contains("Next time") == (worst == 2)
 }
@@ -130,4 +132,49 @@ test "on any flight, the bars and the last row are the sums of the rows above" (
   expect numbers_after(screen, "Forgotten wind") == [sums[1]]
   expect numbers_after(screen, "Wrong direction") == [sums[2]]
   expect numbers_after(screen, "Wrong distance") == [sums[3]]
+}
+
+fn on_ocean_12(keys: Str) -> Text {
+  var player = Player.new(ocean.invent(12))
+  player.press(keys)
+}
+
+test "exact reckoning is flawless only with good steering" {
+  good = on_ocean_12(well_steered)
+  expect good.contains("Steered well on 4 of 4 legs.") and good.contains("Flawless")
+
+  bad = on_ocean_12(badly_steered)
+  expect bad.contains("Steered well on 2 of 6 legs.") and bad.contains("Your reckoning was exact.")
+  expect numbers_after(bad, "│ all ")[1..] == [0, 0, 0, 0] and not bad.contains("Flawless")
+}
+
+test "a bird that's flown away from land and reckoned exactly isn't flawless" {
+  var player = Player.new(ocean.invent(12))
+  for _ in 0..10 {
+    _ = player.press("270\r")
+    :reckoning(leg, _) = player.app.flight.stage() else panic("an estimate follows a heading")
+    answer = player.app.flight.belief().plus(leg.ground_run())
+    _ = player.press("{answer.east} {answer.north}\r")
+  }
+
+  screen = player.press("")
+  expect screen.contains("Worn out") and screen.contains("Steered well on 0 of 10 legs.")
+  expect screen.contains("Your reckoning was exact.") and not screen.contains("Flawless")
+}
+
+test "a flight that's steered well and reckoned exactly isn't flawless without landfall" {
+  var sea = samples.strait()
+  sea.weather.truncate(1)
+  var player = Player.new(sea)
+  screen = player.press("347\r107 158\r")
+  expect screen.contains("Down at sea") and screen.contains("Steered well on 1 of 1 leg.")
+  expect screen.contains("Your reckoning was exact.") and not screen.contains("Flawless")
+}
+
+test "a leg with no course isn't counted" {
+  var player = Player.new(ocean.invent(12))
+  expect player.press("111\r371 382\rtt").contains("from there right here")
+  _ = player.press("100\r")
+  player.finish()
+  expect player.press("").contains(" of {player.app.flight.log.size - 1} legs.")
 }

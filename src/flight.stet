@@ -4,7 +4,7 @@ import ./bird { Bird, Leg }
 import ./grading { Charges, Grade }
 import ./ocean { Chart, Island, Ocean, Spell }
 import ./plane { Bearing, Miles }
-import ./steering { Steering }
+import ./steering { Steering, Verdict }
 import ./target { Aim, Target }
 
 // A line of the log. `from` is where the student believed the leg began. Afterward they may take a
@@ -179,6 +179,16 @@ pub fn Flight.steering(self, index: Size) -> Steering? {
 
   leg = @bird.legs[index]
   steering.grade(try @aims[index].course, leg.wind, leg.heading)
+}
+
+// The verdict on each leg whose steering is graded.
+pub fn Flight.verdicts(self) -> List<Verdict> {
+  var verdicts = List<Verdict>()
+  for index in 0..@aims.size {
+    if @steering(index) is some(graded) { verdicts.push(graded.verdict) }
+  }
+
+  verdicts
 }
 
 pub fn Flight.stage(self) -> Stage {

@@ -36,6 +36,16 @@ pub fn Player.finish(edit self) {
 pub const keys_to_sighting = "0\r100\r160\r" + "0\r100\r205\r"
 pub const keys_to_landfall = keys_to_sighting + "\r" + "0\r120\r280\r" + "0\r120\r300\r"
 
+// These cross ocean 12 with exact reckoning. The first student flies each best heading.
+pub const well_steered = "115\r272 449\r" + "096\r415 394\r" + "119\r552 342\r" + "119\r664 298\r"
+
+pub const badly_steered = "111\r275 457\r"
+  + "126\r356 382\r\r"
+  + "119\r399 349\r"
+  + "030\r491 459\r"
+  + "143\r586 371\r"
+  + "129\r664 298\r"
+
 pub fn screen_after(keys: Str) -> Text {
   var player = Player.new(samples.strait())
   player.press(keys)

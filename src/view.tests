@@ -81,7 +81,13 @@ test "a student with a calculator is never more than a mile out on a leg, or tol
 
   flight = player.app.flight
   for index in 0..flight.log.size { expect flight.grade(index).charges.total() <= 1 }
-  expect screen.contains("Within rounding on every leg.") or screen.contains("Flawless")
+  praise = if flight.charges().total() == 0 {
+    "Your reckoning was exact."
+  } else {
+    "Within rounding on every leg."
+  }
+
+  expect screen.contains(praise)
   expect not screen.contains("Next time")
 }
 

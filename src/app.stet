@@ -19,6 +19,8 @@ pub data App {
   // The position in the log of the leg that's selected in the debrief.
   selected_leg: Size = 0,
   is_studying: Bool = false,
+  // Whether the debrief and the study screen show the steering, and not the reckoning.
+  is_reviewing_steering: Bool = false,
   dialog: Dialog? = none,
 }
 

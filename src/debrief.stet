@@ -6,8 +6,9 @@ import ./chart
 import ./flight { Flight, Outcome }
 import ./grading { Charges }
 import ./ocean
+import ./steering { Verdict }
 import ./styles
-import ./wording { right }
+import ./wording { degrees, right }
 
 const bar_width = 10
 
@@ -18,8 +19,12 @@ pub fn show(edit app: App, outcome: Outcome) {
   ui.row(height: :fill, () => {
     ui.column(width: :fixed(39), () => {
       title = if outcome.has_landed { "Landfall" } else { "Down at sea" }
-      ui.panel(title, padding: (1, 0), () => summary(app.flight, outcome))
-      ui.panel("Error on each leg, in nm", height: :fill, padding: (1, 0), () => legs(edit app))
+      ui.panel(title, padding: (1, 0), () => summary(app, outcome))
+      if app.is_reviewing_steering {
+        ui.panel("Steering on each leg", height: :fill, padding: (1, 0), () => headings(edit app))
+      } else {
+        ui.panel("Error on each leg, in nm", height: :fill, padding: (1, 0), () => legs(edit app))
+      }
     })
 
     ui.panel("Chart", width: :fill, () => {
@@ -28,6 +33,7 @@ pub fn show(edit app: App, outcome: Outcome) {
   })
 
   if ui.is_pressed(:enter, help: "study the leg") { app.is_studying = true }
+  switch_key(edit app)
   if ui.is_pressed(:char('r'), help: "fly it again") {
     app = App { flight: app.flight.restarted() }
   }
@@ -37,7 +43,15 @@ pub fn show(edit app: App, outcome: Outcome) {
   }
 }
 
-fn summary(flight: Flight, outcome: Outcome) {
+pub fn switch_key(edit app: App) {
+  other = if app.is_reviewing_steering { "reckoning" } else { "steering" }
+  if ui.is_pressed(:char('s'), help: other) {
+    app.is_reviewing_steering = not app.is_reviewing_steering
+  }
+}
+
+fn summary(app: App, outcome: Outcome) {
+  flight = app.flight
   end = outcome.track.last() else panic("a track has its start")
   place = if outcome.has_landed { "Ashore" } else { "Worn out" }
   ui.label("{place} {end.minus(flight.chart().estuary).length()} nm from the estuary,")
@@ -45,9 +59,14 @@ fn summary(flight: Flight, outcome: Outcome) {
   verdicts = flight.verdicts()
   good = verdicts.count(verdict => verdict is :good)
   ui.label("Steered well on {good} of {verdicts.size.with_noun("leg", "legs")}.")
-  ui.label("")
-  bars(flight.charges())
-  ui.text(advice(flight, outcome.has_landed).text, style: styles.faint)
+  if not app.is_reviewing_steering {
+    ui.label("")
+    bars(flight.charges())
+    ui.text(advice(flight, outcome.has_landed).text, style: styles.faint)
+  } else if commonest_fault(verdicts) is some(fault) {
+    ui.label("")
+    ui.text(fault.text, style: styles.faint)
+  }
 }
 
 pub fn bars(charges: Charges) {
@@ -119,4 +138,32 @@ fn legs(edit app: App) {
 fn table_row(name: Str, minutes: Int, charges: Charges) -> Text {
   causes = "{right(charges.wind, 4)} {right(charges.direction, 5)} {right(charges.distance, 6)}"
   "{name.pad_start(3)} {right(minutes, 4)} {causes} {right(charges.total(), 6)}"
+}
+
+table SteeringAdvice | text: Str {
+  no_allowance       | "Next time, allow for the wind: turn from the course toward where it blows from."
+  wrong_side         | "Next time, turn into the wind, and not away from it. You allowed for it on the wrong side."
+  wide               | "Next time, start from the target's bearing, and turn as far as the help's table says."
+}
+
+fn commonest_fault(verdicts: [Verdict]) -> SteeringAdvice? {
+  no_allowance = verdicts.count(verdict => verdict is :no_allowance)
+  wrong_side = verdicts.count(verdict => verdict is :wrong_side)
+  wide = verdicts.count(verdict => verdict is :wide)
+  if no_allowance + wrong_side + wide == 0 { return none }
+  if no_allowance >= max(wrong_side, wide) { return :no_allowance }
+  if wrong_side >= wide { :wrong_side } else { :wide }
+}
+
+fn headings(edit app: App) {
+  ui.label("leg course best yours verdict", style: styles.faint)
+  app.selected_leg = ui.list("legs", app.flight.log.size, app.selected_leg, index => {
+    (course, best, verdict) = match app.flight.steering(index) {
+      some(graded) => (degrees(graded.course), degrees(graded.best), graded.verdict.title)
+      none => ("   -", "   -", "-")
+    }
+
+    heading = degrees(app.flight.log[index].leg.heading)
+    ui.label("{right(index + 1, 3)}   {course} {best}  {heading} {verdict}")
+  })
 }

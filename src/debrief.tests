@@ -171,10 +171,82 @@ test "a flight that's steered well and reckoned exactly isn't flawless without l
   expect screen.contains("Your reckoning was exact.") and not screen.contains("Flawless")
 }
 
-test "a leg with no course isn't counted" {
+test "a leg with no course isn't graded or counted" {
   var player = Player.new(ocean.invent(12))
   expect player.press("111\r371 382\rtt").contains("from there right here")
   _ = player.press("100\r")
   player.finish()
   expect player.press("").contains(" of {player.app.flight.log.size - 1} legs.")
+  expect steering_rows(player.press("s"))[1] == "2 - - 100° -"
+}
+
+// Returns the rows of the steering view's table, with one space between their cells.
+fn steering_rows(screen: Str) -> List<Text> {
+  (_, some(rest)) = screen.cut_text("leg course best yours verdict") else panic("it isn't shown")
+  rows = rest.lines().filter_map(line => line.strip_prefix("│"))
+  rows.map(row => row.cut_text("│").0.words().list().join(" ")).filter(row => not row.is_empty())
+}
+
+test "the steering view has no advice if every leg is good" {
+  screen = on_ocean_12(well_steered + "s")
+  expect steering_rows(screen) == [
+    "1 111° 115° 115° good",
+    "2 111° 096° 096° good",
+    "3 111° 119° 119° good",
+    "4 111° 119° 119° good",
+  ]
+  expect screen.contains("Steered well on 4 of 4 legs.") and not screen.contains("Next time")
+}
+
+test "the steering view lists each leg's verdict, and advises on the commonest fault" {
+  screen = on_ocean_12(badly_steered + "s")
+  expect steering_rows(screen) == [
+    "1 111° 115° 111° no allowance",
+    "2 112° 098° 126° wrong side",
+    "3 105° 089° 119° wrong side",
+    "4 101° 106° 030° wide",
+    "5 133° 143° 143° good",
+    "6 133° 129° 129° good",
+  ]
+  expect screen.contains("Next time, turn into the wind")
+}
+
+test commonest_fault {
+  []                                  => none
+  [:good, :good]                      => none
+  [:good, :good, :wide]               => :wide
+  [:wide, :wrong_side]                => :wrong_side
+  [:wide, :wrong_side, :no_allowance] => :no_allowance
+  [:no_allowance, :wide, :wide]       => :wide
+}
+
+// Returns a leg's row in the steering view, once the flight has been finished.
+fn steering_of_leg_2(keys: Str) -> Text {
+  var player = Player.new(ocean.invent(12))
+  _ = player.press(keys)
+  player.finish()
+  steering_rows(player.press("s"))[1]
+}
+
+test "a restatement changes a leg's course only before its heading is flown" {
+  expect on_ocean_12("111\r275 357\r").contains("099°, 392 nm")
+  expect steering_of_leg_2("111\r275 357\r" + "081\r" + "b275 457\r") == "2 099° 081° 081° good"
+  expect steering_of_leg_2("111\r275 357\r" + "b275 457\r" + "081\r") == "2 112° 098° 081° wide"
+}
+
+test "the course is the route's when the hint gave that" {
+  expect steering_of_leg_2("030\r700 280\r" + "096\r") == "2 111° 096° 096° good"
+}
+
+test "s keeps the selected leg, and the next debrief opens on the reckoning" {
+  down = "\x1b[B"
+  expect on_ocean_12(badly_steered + "{down}s{down}s\r").contains("Leg 3 of 6")
+  expect on_ocean_12(badly_steered + "ss") == on_ocean_12(badly_steered)
+  expect on_ocean_12(badly_steered + "sr" + well_steered) == on_ocean_12(well_steered)
+}
+
+test "the line of keys offers the other view, and still fits" {
+  (keys, offer) = each(("", "s steering"), ("s", "s reckoning"))
+  line = screen_after(keys_to_landfall + keys).lines()[23]
+  expect line.contains(offer) and line.trim_end().ends_with("q quit")
 }

@@ -1,11 +1,16 @@
 // The charts. The one for a flight in progress isn't given the true track, so it can't show it.
 import extra/term_ui as ui
 import extra/tui { Run, Style }
+import ./bird { Leg }
 import ./flight { Entry }
 import ./ocean { Chart }
-import ./plane { Miles }
+import ./plane { Miles, nowhere }
 import ./plot { Plot }
+import ./steering { Steering }
 import ./styles
+
+// A course is drawn this far beyond the best heading's end, so that it's seen to pass through it.
+const course_overrun_miles = 30
 
 // `draft` is an estimate that's still being typed. Drawing it lets the student see a slip of the
 // finger before it's logged.
@@ -59,6 +64,40 @@ pub fn wind_triangle(entry: Entry, answer: Miles) {
   })
 
   legend([("○ still air", styles.plain), ("● answer", styles.truth), ("◆ yours", styles.believed)])
+}
+
+// Shows where a leg's heading and the best one lead in its wind, beside the course.
+pub fn headings(leg: Leg, graded: Steering?) {
+  // Whole miles would bend a short leg's lines, so each is drawn for four hours, with no scale.
+  yours = Leg { ..leg, minutes: 240 }
+  var runs: List<(Leg, Char, Style)> = [(yours, '◆', styles.believed)], course_end: Miles? = none
+  var keys: List<(Str, Style)> = [("◆ yours", styles.believed)]
+  if graded is some(grade) {
+    best = Leg { ..yours, heading: grade.best }
+    runs.push((best, '●', styles.truth))
+    course_end = plane.step(grade.course, u16(best.ground_run().length() + course_overrun_miles))
+    keys.extend([("● best", styles.truth), ("⠂⠂⠂ course", styles.land)])
+  }
+
+  ui.canvas((edit frame) => {
+    var positions: List<Miles> = [nowhere]
+    for (run, _, _) in runs { positions.extend([run.air_run(), run.ground_run()]) }
+    if course_end is some(end) { positions.push(end) }
+    var plot = Plot.new(frame.columns, frame.rows, positions)
+    if course_end is some(end) { plot.line(nowhere, end, :dotted, styles.land) }
+    for (run, _, style) in runs {
+      plot.line(nowhere, run.air_run(), :solid, style)
+      plot.line(run.air_run(), run.ground_run(), :solid, styles.wind)
+    }
+
+    plot.mark(nowhere, 'S', styles.strong)
+    for (run, _, style) in runs { plot.mark(run.air_run(), '○', style) }
+    for (run, symbol, style) in runs { plot.mark(run.ground_run(), symbol, style) }
+    frame = plot.frame
+  })
+
+  legend([("○ still air", styles.plain), ("⠒⠒⠒ drift", styles.wind)])
+  legend(keys)
 }
 
 fn legend(keys: [(Str, Style)]) {

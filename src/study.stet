@@ -1,30 +1,29 @@
-// One leg of a finished flight, worked through beside a close-up of its wind triangle.
+// One leg of a finished flight, with its reckoning or its steering worked through beside a picture.
 import extra/term_ui as ui
 import extra/tui { Style }
 import ./app { App }
+import ./bird { Leg }
 import ./chart
 import ./debrief
 import ./flight { Entry }
 import ./grading { Grade }
 import ./ocean
 import ./plane { Miles }
+import ./steering { Steering, Verdict }
 import ./styles
+import ./target { Aim }
 import ./wording { degrees, right }
 
 pub fn show(edit app: App) {
   (index, count) = (app.selected_leg, app.flight.log.size)
   entry = app.flight.log[index]
-  grade = app.flight.grade(index)
+  title = "Leg {index + 1} of {count}"
   ui.row(height: :fill, () => {
-    ui.panel("Leg {index + 1} of {count}", width: :fixed(39), padding: (1, 0), () => {
-      working(entry, grade)
-      ui.label("")
-      debrief.bars(grade.charges)
-      ui.label("")
-      ui.text(diagnosis(entry, grade))
-    })
-
-    ui.panel("Close-up", width: :fill, () => chart.wind_triangle(entry, grade.answer))
+    if app.is_reviewing_steering {
+      steering_panels(title, entry.leg, app.flight.aims[index], app.flight.steering(index))
+    } else {
+      reckoning_panels(title, entry, app.flight.grade(index))
+    }
   })
 
   if ui.is_pressed(:up, help: "earlier leg") and index > 0 { app.selected_leg -= 1 }
@@ -32,6 +31,20 @@ pub fn show(edit app: App) {
   if ui.is_pressed(:enter, help: "whole flight") or ui.is_pressed(:escape) {
     app.is_studying = false
   }
+
+  debrief.switch_key(edit app)
+}
+
+fn reckoning_panels(title: Str, entry: Entry, grade: Grade) {
+  ui.panel(title, width: :fixed(39), padding: (1, 0), () => {
+    working(entry, grade)
+    ui.label("")
+    debrief.bars(grade.charges)
+    ui.label("")
+    ui.text(diagnosis(entry, grade))
+  })
+
+  ui.panel("Close-up", width: :fill, () => chart.wind_triangle(entry, grade.answer))
 }
 
 fn working(entry: Entry, grade: Grade) {
@@ -84,4 +97,47 @@ fn diagnosis(entry: Entry, grade: Grade) -> Text {
       "The bird made good {wording.bearing_and_range(leg.ground_run())}.\nYour reckoning was {reckoned}."
     }
   }
+}
+
+fn steering_panels(title: Str, leg: Leg, aim: Aim, graded: Steering?) {
+  ui.panel(title, width: :fixed(39), padding: (1, 0), () => {
+    fact("Target", aim.target.name(), styles.land)
+    fact("Course", wording.course(aim), styles.land)
+    fact("Wind", wording.wind(leg.wind), styles.wind)
+    if graded is some(grade) {
+      fact("Crosswind", crosswind(steering.crosswind(grade.course, leg.wind)), styles.wind)
+      ui.label("")
+      fact("Best heading", degrees(grade.best), styles.truth)
+      fact("You flew", degrees(leg.heading), styles.believed)
+      fact("Off by", turn(grade.off), styles.strong)
+      ui.label("")
+      ui.text(sentence(grade.verdict))
+    } else {
+      ui.label("")
+      fact("You flew", degrees(leg.heading), styles.believed)
+      ui.label("")
+      ui.text("{aim.target.name()} was right here, so this leg's steering isn't graded.")
+    }
+  })
+
+  ui.panel("Where each heading leads", width: :fill, () => chart.headings(leg, graded))
+}
+
+fn fact(name: Str, value: Str, style: Style) { ui.label("{name.pad_end(13)}{value}", style: style) }
+
+fn crosswind(from_right: F64) -> Text {
+  knots = from_right.abs().round().to_int() else panic("a wind is finite")
+  if knots == 0 { return "0 knots" }
+  "{knots.with_noun("knot", "knots")} from the {if from_right > 0.0 { "right" } else { "left" }}"
+}
+
+fn turn(off: plane.Turn) -> Text {
+  if off == 0 { "0°" } else { "{off.abs()}° {if off > 0 { "right" } else { "left" }}" }
+}
+
+table sentence(verdict: Verdict) -> Str {
+  :good         => "Good: you were within 3° of the best heading."
+  :no_allowance => "No allowance: you kept close to the course, and the wind carried the bird off it."
+  :wrong_side   => "Wrong side: you turned away from the wind, and not into it."
+  :wide         => "Wide: you were near neither the best heading nor the course."
 }

@@ -1,5 +1,5 @@
 import ./ocean { Spell }
-import ./player { Player, keys_to_landfall, screen_after }
+import ./player { Player, badly_steered, keys_to_landfall, screen_after }
 import ./samples
 
 const up = "\x1b[A"
@@ -96,4 +96,83 @@ test "on any leg, a miss of 1 nm is only within rounding, and no other miss is" 
     1 => expect said == "Within rounding."
     else => expect said.starts_with("You seem to have") or said.starts_with("The bird made good")
   }
+}
+
+// Flies these keys on ocean 12, and studies a leg's steering once the flight has been finished.
+fn studying_steering(keys: Str, leg: Size) -> Player {
+  var player = Player.new(ocean.invent(12))
+  _ = player.press(keys)
+  player.finish()
+  _ = player.press("s" + down.repeat(leg - 1) + "\r")
+  player
+}
+
+// Returns all the words in the left panel, on one line.
+fn Player.panel(edit self) -> Text {
+  rows = @press("").lines().filter_map(line => line.strip_prefix("│"))
+  rows.flat_map(row => row.cut_text("│").0.words().list()).join(" ")
+}
+
+fn steering_study(keys: Str, leg: Size) -> Text {
+  var player = studying_steering(keys, leg)
+  player.panel()
+}
+
+test "a leg's steering is worked through, and s shows the same leg's reckoning" {
+  var player = studying_steering(badly_steered, 2)
+  expect player.panel()
+    == "Target Estuary Course 112° Wind from 330°, 12 knots "
+      + "Crosswind 7 knots from the left Best heading 098° You flew 126° Off by 28° right "
+      + "Wrong side: you turned away from the wind, and not into it."
+  expect player.press("").lines()[23].trim_end().ends_with("s reckoning  ? help  q quit")
+
+  screen = player.press("s")
+  expect screen.contains("Leg 2 of 6") and screen.contains("You began at             275    457")
+  expect player.press("s\r").contains("Steering on each leg")
+}
+
+test "each verdict has its sentence, after how far off the heading was" {
+  expect steering_study("115\r", 1).contains("2 knots from the right Best heading 115°")
+  expect steering_study("115\r", 1).contains("Off by 0° Good: ")
+  expect steering_study("111\r", 1).contains("Off by 4° left No allowance: ")
+  expect steering_study("295\r", 1).contains("Off by 180° right Wide: ")
+  expect steering_study("111\r275 357\rb275 457\r081\r", 2).contains("Off by 17° left Wide: ")
+}
+
+test "a studied leg names its target, and says if its course was the route's" {
+  expect steering_study("8t3\r", 1).starts_with("Target Noddy Atoll Course 084° Wind")
+  expect steering_study("030\r700 280\r096\r", 2)
+    .starts_with("Target Estuary Course 111° (the route's)")
+}
+
+test "a studied leg with no course has no best heading or verdict" {
+  var player = studying_steering("111\r371 382\rtt100\r", 2)
+  expect player.panel()
+    == "Target Gannet Isle Course none Wind from 330°, 12 knots You flew 100° "
+      + "Gannet Isle was right here, so this leg's steering isn't graded."
+  expect not player.press("").contains("●") and player.press("").count("◆") == 2
+}
+
+test crosswind {
+  0.4  => "0 knots"
+  -0.6 => "1 knot from the left"
+  17.5 => "18 knots from the right"
+}
+
+// Returns the column of the picture's first cell that has this symbol.
+fn column_of(screen: Str, symbol: Char) -> Int {
+  found = screen.lines()[2..].filter_map(row => row.char_list()[39..].find(symbol))
+  found.first() else panic("{symbol} isn't in the picture")
+}
+
+test "in the picture, the best heading leads along the course, and the wind carries another off it" {
+  // The course is due north, and the wind is from the west.
+  var sea = samples.strait()
+  sea.chart.estuary.east = sea.chart.start.east
+  var player = Player.new(sea)
+  _ = player.press("0\r")
+  player.finish()
+  screen = player.press("s\r")
+  expect column_of(screen, '●') == column_of(screen, 'S') < column_of(screen, '◆')
+  expect screen.contains("⠂⠂⠂ course")
 }

@@ -1,6 +1,7 @@
 // How numbers are written on the screen.
 import ./ocean { Wind }
 import ./plane { Bearing, Miles }
+import ./target { Aim }
 
 pub fn degrees(bearing: Bearing) -> Text { "{bearing.zero_pad(3)}°" }
 
@@ -17,6 +18,11 @@ pub fn bearing_and_range(step: Miles) -> Text {
 }
 
 pub fn wind(stated: Wind) -> Text { "from {degrees(stated.from)}, {stated.knots} knots" }
+
+pub fn course(aim: Aim) -> Text {
+  bearing = aim.course else return "none"
+  degrees(bearing) + if aim.is_route_course { " (the route's)" } else { "" }
+}
 
 pub fn right(number: Int, width: Int) -> Text { "{number}".pad_start(width) }
 

@@ -5,7 +5,12 @@ import ./ocean { Ocean }
 import ./plane { Bearing, Miles }
 import ./target { Aim, Target }
 
-pub type Dialog = help | confirm_quit
+pub table HelpPage | title: Str {
+  reckoning        | "How to reckon"
+  steering         | "How to steer"
+}
+
+pub type Dialog = help(HelpPage) | confirm_quit
 
 pub data App {
   flight: Flight,

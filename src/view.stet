@@ -1,23 +1,24 @@
 // Chooses the screen for the flight's stage, and has the keys that work on all of them.
 import extra/term_ui as ui
 import extra/tui
-import ./app { App }
+import ./app { App, HelpPage }
 import ./bird { Bird }
 import ./cockpit
 import ./debrief
 import ./flight { Flight }
 import ./help
-import ./ocean
+import ./ocean { Wind }
 import ./plane
 import ./study
 import ./styles
+import ./target { Aim }
 import ./wording { clock }
 
 // This runs again after every key, so change the state only inside a handler.
 pub fn show(edit app: App) {
   // Only the debrief and the study screen may grade a leg, or work out where one led. Every run and
   // drift comes from `travel`, which a flight needs to move the bird, and the help for its table.
-  claim never uses plane.travel except [debrief.show, study.show, Flight.steer, help.show]
+  claim never uses plane.travel except [debrief.show, study.show, Flight.steer, help.reckoning_page]
 
   // No screen asks where the bird is, except through the calls whose claims say what they give
   // away.
@@ -53,7 +54,7 @@ pub fn show(edit app: App) {
     :over(outcome) => debrief.show(edit app, outcome)
   }
 
-  if ui.is_pressed(:char('?'), help: "help") { app.dialog = :help }
+  if ui.is_pressed(:char('?'), help: "help") { app.dialog = :help(first_page(app)) }
   if ui.is_pressed(:char('q'), help: "quit") { ask_to_quit(edit app) }
 
   // The form takes any character, so it has to come after the commands.
@@ -63,7 +64,7 @@ pub fn show(edit app: App) {
 
   ui.key_help()
   match app.dialog {
-    some(:help) => help_dialog(edit app)
+    some(:help(page)) => help_dialog(edit app, page)
     some(:confirm_quit) => quit_dialog(edit app)
     none => {}
   }
@@ -86,9 +87,37 @@ fn quit_dialog(edit app: App) {
   })
 }
 
-fn help_dialog(edit app: App) {
-  ui.dialog("help", "How to reckon", width: :fixed(74), () => {
-    help.show()
+fn first_page(app: App) -> HelpPage {
+  is_steering = match app.flight.stage() {
+    :steering(_) => not app.is_restating()
+    :reckoning(..) | :sighting(..) => false
+    :over(_) => app.is_reviewing_steering
+  }
+
+  if is_steering { :steering } else { :reckoning }
+}
+
+// At a sighting, the next leg's wind hasn't been stated yet.
+fn present_leg(app: App) -> (Aim, Wind)? {
+  match app.flight.stage() {
+    :steering(spell) => (app.aim(), spell.wind)
+    :reckoning(leg, _) => (app.aim(), leg.wind)
+    :sighting(..) | :over(_) => none
+  }
+}
+
+fn help_dialog(edit app: App, page: HelpPage) {
+  ui.dialog("help", page.title, width: :fixed(74), () => {
+    match page {
+      :reckoning => help.reckoning_page()
+      :steering => help.steering_page(present_leg(app))
+    }
+
+    other: HelpPage = if page is :steering { :reckoning } else { :steering }
+    if ui.is_pressed(:left, help: "turn the page") or ui.is_pressed(:right, help: "turn the page") {
+      app.dialog = :help(other)
+    }
+
     if ui.is_pressed(:escape, help: "close") { app.dialog = none }
     for key in [tui.Key.enter, :char('?'), :char('q')] {
       if ui.is_pressed(key) { app.dialog = none }

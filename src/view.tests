@@ -17,7 +17,7 @@ test "q asks first only if a flight would be lost" {
 }
 
 test "the help fits on the screen, and leaves what was typed alone" {
-  screen = screen_after("?")
+  screen = screen_after("?\x1b[C")
   expect screen.contains("Type a heading") and screen.contains("you reach 152 E 110 N")
   expect screen.contains("Press b to restate") and screen.contains("Earlier charges stand.")
   expect screen.contains("Bearing  180  195  210") and screen.contains("  east     0  -26  -50")
@@ -105,11 +105,20 @@ test "the wildest estimates can be logged, charted and studied" {
 }
 
 // Returns every cell of the screen with its style, apart from those that state a wind. They're in
-// the briefing, and in one column of the log.
+// the briefing, in one column of the log, and at the top of the help's page on steering.
 fn Player.seen_after(edit self, keys: Str) -> List<List<tui.Run>> {
   var frame = @frame_after(keys)
   frame.put(15, 6, " ".repeat("from 000°, 00 knots".char_count()), styles.plain)
   for row in 16..22 { frame.put(11, row, " ".repeat("000/00".size), styles.plain) }
+  if frame.text().lines()[2].cut_text("wind from ") is (before, some(_)) {
+    frame.put(
+      before.char_count(),
+      2,
+      " ".repeat("wind from 000°, 00 knots".char_count()),
+      styles.plain,
+    )
+  }
+
   frame.runs()
 }
 

@@ -1,0 +1,73 @@
+import ./player { Player, keys_to_landfall, keys_to_sighting, screen_after }
+
+const left = "\x1b[D"
+const right_arrow = "\x1b[C"
+
+fn on_ocean_12(keys: Str) -> Text {
+  var player = Player.new(ocean.invent(12))
+  player.press(keys)
+}
+
+// Returns the table's rows as a student reads them, each with its wind speed first.
+fn shown_table(screen: Str) -> List<List<Int>> {
+  rows = screen.split_text("│").filter(row => row.words().get(1) == "knots")
+  rows.map(row => row.words().filter_map(word => word.to_int()))
+}
+
+test "the page on steering fits, with the leg's course and wind" {
+  screen = on_ocean_12("?")
+  expect screen.contains("This leg: course 111°, wind from 270°, 6 knots")
+  expect screen.contains("Angle       0°   10°   20°   30°   40°   50°   60°   70°   80°   90°")
+  expect shown_table(screen).map(row => row[0]) == [6, 8, 10, 12, 14, 16, 18]
+  expect shown_table(screen)[3] == [12, 0, 4, 8, 12, 15, 18, 20, 22, 23, 24]
+  expect screen.contains("from behind") and screen.contains("head 043° again.")
+}
+
+test "Left and Right each turn the page" {
+  key = each(left, right_arrow)
+  expect on_ocean_12("?{key}").contains("How to reckon")
+  expect on_ocean_12("?{key}{key}") == on_ocean_12("?")
+  expect on_ocean_12("8?t{key}\x1b") == on_ocean_12("8")
+}
+
+test "the help opens at steering only while a heading is asked for, or steering is reviewed" {
+  for keys in ["", keys_to_landfall + "s", keys_to_landfall + "\rs"] {
+    expect screen_after("{keys}?").contains("How to steer")
+  }
+
+  for keys in ["0\r", "0\r1 2\rb", keys_to_sighting, keys_to_landfall, keys_to_landfall + "\r"] {
+    expect screen_after("{keys}?").contains("How to reckon")
+  }
+}
+
+test "the course that's repeated is the one that the leg is graded on" {
+  expect on_ocean_12("t?").contains("course 084°, wind")
+  expect on_ocean_12("030\r700 280\r?")
+    .contains("course 111° (the route's), wind from 330°, 12 knots")
+  expect on_ocean_12("111\r371 382\rtt?").contains("course none, wind")
+  expect on_ocean_12("111\r275 357\r081\rb275 457\r?{left}").contains("course 099°, wind from 330°")
+}
+
+test "no leg is repeated at a sighting, or after the flight" {
+  screen = screen_after(each(keys_to_sighting, keys_to_landfall) + "?{left}")
+  expect screen.contains("How to steer") and not screen.contains("This leg")
+}
+
+test "the example on steering is right" {
+  expect steering.best_heading(60, Wind { from: each(0, 300), knots: 10 }) == 43
+}
+
+test "a student who takes the nearest column is always good, whichever way a tie goes" {
+  (course, half) = (each(0, 111, 359), each(4, 5))
+  rows = shown_table(on_ocean_12("?"))
+  expect rows.size == 7
+  for row in rows {
+    for from in 0..360 {
+      clockwise = (from - course).floor_mod(360)
+      angle = min(clockwise, 360 - clockwise)
+      turn = row[1 + ((if angle > 90 { 180 - angle } else { angle }) + half) / 10]
+      heading = (if clockwise < 180 { course + turn } else { course - turn }).floor_mod(360)
+      expect steering.grade(course, Wind { from, knots: row[0] }, heading).verdict is :good
+    }
+  }
+}

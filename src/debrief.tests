@@ -250,3 +250,125 @@ test "the line of keys offers the other view, and still fits" {
   line = screen_after(keys_to_landfall + keys).lines()[23]
   expect line.contains(offer) and line.trim_end().ends_with("q quit")
 }
+
+// Reads the course from the screen as a student would, while a heading is asked for.
+fn shown_course(screen: Str) -> Int? {
+  label = if screen.contains("No land yet") { "route's course, " } else { "from there " }
+  (_, some(rest)) = screen.cut_text(label) else panic("{label} isn't on the screen")
+  rest.cut_text("°").0.to_int()
+}
+
+// A slow model of a leg's row in the steering view, from the course and the wind that were shown.
+fn modeled_row(screen: Str, heading: Int) -> Text {
+  course = shown_course(screen) else return "- - {heading.zero_pad(3)}° -"
+  [from, knots] = numbers_after(screen.replace("°,", " "), "Wind ") else panic("there's no wind")
+  exact = (F64(knots) * F64(from - course).to_radians().sin() / 30.0).asin().to_degrees()
+  allowance = exact.round().to_int() else panic("an angle is finite")
+  var verdict = "wide"
+  for gap in reverse 0..=3 {
+    if is_apart(heading, course - allowance, gap) { verdict = "wrong side" }
+    if is_apart(heading, course, gap) { verdict = "no allowance" }
+  }
+
+  if 4.any_below(gap => is_apart(heading, course + allowance, gap)) { verdict = "good" }
+  best = (course + allowance + 360) % 360
+  "{course.zero_pad(3)}° {best.zero_pad(3)}° {heading.zero_pad(3)}° {verdict}"
+}
+
+fn is_apart(one: Int, other: Int, gap: Int) -> Bool {
+  (one - other + gap) % 360 == 0 or (one - other - gap) % 360 == 0
+}
+
+// Where a student may believe that they are. Few drawn positions would be an island, or ashore.
+type Place = at_sea(i8, i8) | on_island(u8) | ashore
+
+fn Place.keys(self, sea: ocean.Chart) -> Text {
+  position = match self {
+    :at_sea(east, north) => at(400 + 2 * Int(east), 400 + 2 * Int(north))
+    :on_island(choice) => sea.islands[choice % 3].position
+    :ashore => sea.estuary
+  }
+
+  "{position.east} {position.north}\r"
+}
+
+// What the student does on one leg. The heading is a turn from the course, so that it's often near.
+type Attempt {
+  presses_of_t: u8,
+  restated_before: Place?,
+  turn: i8,
+  restated_after: Place?,
+  estimate: Place,
+  retyped: Place?,
+  takes_fix: Bool,
+}
+
+fn Player.restate_if_allowed(edit self, place: Place?) {
+  if place is some(believed) and @app.flight.can_restate() {
+    _ = @press("b" + believed.keys(@app.flight.chart()))
+  }
+}
+
+// Flies one leg, and returns the heading with the screen that it was flown from.
+fn Player.attempt(edit self, attempt: Attempt, presses_of_t: Size, heading: Int?) -> (Int, Text) {
+  sea = copy @app.flight.chart()
+  _ = @press("t".repeat(presses_of_t))
+  @restate_if_allowed(attempt.restated_before)
+  screen = @press("")
+  flown = heading else ((shown_course(screen) else 0) + attempt.turn).floor_mod(360)
+  _ = @press("{flown}\r")
+  @restate_if_allowed(attempt.restated_after)
+  _ = @press(attempt.estimate.keys(sea))
+  if attempt.retyped is some(place) and @app.flight.can_retract() {
+    _ = @press("t".repeat(presses_of_t) + "u" + place.keys(sea))
+  }
+
+  if @app.flight.stage() is :sighting(..) {
+    _ = @press(if attempt.takes_fix { "\r" } else { "k" })
+  }
+
+  (flown, screen)
+}
+
+test "on any flight, each heading is graded from the screen that it was flown from" (
+  number: u32,
+  attempts: [Attempt; 5],
+) {
+  set_time_limit(120s)
+
+  // The weather is cut short to keep the test quick, and a tall screen has room for every leg.
+  var sea = ocean.invent(number), rows = List<Text>()
+  sea.weather.truncate(5)
+  var player = Player.new(sea, (80, 40))
+  while player.app.flight.stage() is not :over(_) {
+    attempt = attempts[rows.size % 5]
+    (heading, screen) = player.attempt(attempt, attempt.presses_of_t % 5, none)
+    rows.push("{rows.size + 1} {modeled_row(screen, heading)}")
+  }
+
+  screen = player.press("s")
+  expect steering_rows(screen) == rows
+  (good, graded) = (rows.count(row => row.ends_with("good")), rows.count(row => not row.has('-')))
+  expect screen.contains("Steered well on {good} of {graded} leg")
+  expect screen.contains("Next time") == (good < graded)
+}
+
+test "on any flight, the targets change nothing in the debrief but the steering" (
+  number: u32,
+  attempts: [Attempt; 4],
+) {
+  set_time_limit(120s)
+  var sea = ocean.invent(number)
+  sea.weather.truncate(4)
+  var one = Player.new(copy sea), other = Player.new(sea)
+  while one.app.flight.stage() is not :over(_) {
+    attempt = attempts[one.app.flight.log.size % 4]
+    (heading, _) = one.attempt(attempt, attempt.presses_of_t % 5, none)
+    _ = other.attempt(attempt, 0, heading)
+  }
+
+  (flight, other_flight) = (one.app.flight, other.app.flight)
+  expect flight.stage() == other_flight.stage() and flight.log == other_flight.log
+  expect flight.charges() == other_flight.charges()
+  expect flight.minutes_left() == other_flight.minutes_left()
+}

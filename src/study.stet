@@ -101,20 +101,23 @@ fn diagnosis(entry: Entry, grade: Grade) -> Text {
 
 fn steering_panels(title: Str, leg: Leg, aim: Aim, graded: Steering?) {
   ui.panel(title, width: :fixed(39), padding: (1, 0), () => {
-    fact("Target", aim.target.name(), styles.land)
-    fact("Course", wording.course(aim), styles.land)
-    fact("Wind", wording.wind(leg.wind), styles.wind)
+    ui.label("Target     {aim.target.name()}", style: styles.land)
+    ui.label("Course     {wording.course(aim)}", style: styles.land)
+    ui.label("Wind       {wording.wind(leg.wind)}", style: styles.wind)
     if graded is some(grade) {
-      fact("Crosswind", crosswind(steering.crosswind(grade.course, leg.wind)), styles.wind)
+      ui.label(
+        "Crosswind  {crosswind(steering.crosswind(grade.course, leg.wind))}",
+        style: styles.wind,
+      )
       ui.label("")
-      fact("Best heading", degrees(grade.best), styles.truth)
-      fact("You flew", degrees(leg.heading), styles.believed)
-      fact("Off by", turn(grade.off), styles.strong)
+      ui.label("Best heading {degrees(grade.best)}", style: styles.truth)
+      ui.label("You flew     {degrees(leg.heading)}", style: styles.believed)
+      ui.label("Off by       {turn(grade.off)}", style: styles.strong)
       ui.label("")
       ui.text(sentence(grade.verdict))
     } else {
       ui.label("")
-      fact("You flew", degrees(leg.heading), styles.believed)
+      ui.label("You flew     {degrees(leg.heading)}", style: styles.believed)
       ui.label("")
       ui.text("{aim.target.name()} was right here, so this leg's steering isn't graded.")
     }
@@ -122,8 +125,6 @@ fn steering_panels(title: Str, leg: Leg, aim: Aim, graded: Steering?) {
 
   ui.panel("Where each heading leads", width: :fill, () => chart.headings(leg, graded))
 }
-
-fn fact(name: Str, value: Str, style: Style) { ui.label("{name.pad_end(13)}{value}", style: style) }
 
 fn crosswind(from_right: F64) -> Text {
   knots = from_right.abs().round().to_int() else panic("a wind is finite")

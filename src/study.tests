@@ -176,3 +176,26 @@ test "in the picture, the best heading leads along the course, and the wind carr
   expect column_of(screen, '●') == column_of(screen, 'S') < column_of(screen, '◆')
   expect screen.contains("⠂⠂⠂ course")
 }
+
+test "on any leg, the steering fits its panel, and is drawn on a screen of any size" (
+  heading: plane.Bearing,
+  spell: Spell,
+  size: (u8, u8),
+) {
+  var sea = samples.strait()
+  sea.chart.islands = []
+  sea.weather = [spell]
+  keys = "{heading}\r0\r0\rs\r"
+  var player = Player.new(copy sea), resized = Player.new(sea, (size.0, size.1 % 64))
+  screen = player.press(keys)
+  expect screen.contains("You flew     {degrees(heading)}") and not screen.contains("…")
+  expect screen.count("●") == 2
+  _ = resized.press(keys)
+}
+
+test "the longest crosswind fits its row" {
+  var sea = samples.strait()
+  sea.weather = [Spell { wind: ocean.Wind { from: 66, knots: 11 }, minutes: 1 }]
+  var player = Player.new(sea)
+  expect player.press("0\r0\r0\rs\r").contains("10 knots from the right")
+}

@@ -32,7 +32,7 @@ test "the help's example is right" {
 // Whole numbers are among the keys, so that a short run of them can reach the debrief.
 const strokes = [
   "0\r", "180\r", "120\r", "9999\r", "-9999\r", "7", "-", ".", "\r", "\t", "\x7f", "\x1b", "\x1b[A",
-  "\x1b[B", "k", "u", "r", "n", "q", "?", "b", ",", " ",
+  "\x1b[B", "k", "u", "r", "n", "q", "?", "b", ",", " ", "t", "s", "\x1b[C",
 ]
 
 type Choices = List<u8> where it.size <= 60
@@ -174,7 +174,9 @@ test "no cell of the screen depends on where the bird is, or on a wind that isn'
       ("\r", "\x7f"),
       ("b", "{truth.east}\r{truth.north}\r"),
       ("b{estimate}", "\x1b"),
-    ][turn.aside % 6]
+      ("t", "t"),
+      ("t?", "?"),
+    ][turn.aside % 8]
     for keys in [estimate, "\r", open, close] {
       if not compare_after(keys, edit one, edit other) { return }
     }
@@ -220,5 +222,6 @@ test "a student with a calculator makes landfall on any ocean, from the screen a
     }
   }
 
-  expect screen.contains("Landfall")
+  legs = player.app.flight.log.size
+  expect screen.contains("Landfall") and screen.contains("Steered well on {legs} of {legs} legs.")
 }

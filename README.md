@@ -4,7 +4,7 @@ A dead reckoning drill for the terminal. You guide a godwit across an invented o
 you read the wind, type a heading, and then type where you reckon the bird has got to. Its true track
 stays hidden, apart from the odd island that gives you a fix. At landfall both tracks appear, your
 error is divided into forgotten wind, wrong direction and wrong distance, and you can work through
-any leg beside its wind triangle.
+any leg beside its wind triangle. Your steering is graded too, leg by leg.
 
     stet build
     tmp/main              # a random ocean
@@ -15,12 +15,12 @@ It needs a terminal of 80 by 24 or more, with a font that has braille dots.
 ## Keys
 | When | Keys |
 |-|-|
-| Steering | A heading from 0 to 360, then Enter. `u` lets you retype your last estimate |
+| Steering | A heading from 0 to 360, then Enter. `t` changes the target, and `u` lets you retype your last estimate |
 | Reckoning | Miles east, Enter, miles north, Enter. Tab switches between them |
 | Steering or reckoning | `b` lets you restate where the leg begins. Type it as an estimate, or leave with Escape |
 | At an island | Enter takes the fix, and `k` keeps your own reckoning |
-| After the flight | Up and Down choose a leg, and Enter studies it. `r` flies again, and `n` starts the next ocean |
-| At any time | `?` shows the method and a table of bearings, and `q` quits |
+| After the flight | Up and Down choose a leg, and Enter studies it. `s` switches between the reckoning and the steering. `r` flies again, and `n` starts the next ocean |
+| At any time | `?` opens the help, where Left and Right turn between reckoning and steering. `q` quits |
 
 Headings and miles are whole numbers, and Enter refuses anything else, such as `22.5` or `45W`. You
 can type a position as `283, 501` or `283 501`. But `283,501` is refused, since its comma could be a
@@ -34,9 +34,39 @@ the leg is graded from there, so the slip is charged only on the leg where you m
 the right position without `b`, the jump is charged as a second error. You can't restate the first
 leg, or one that begins at a fix that you took.
 
-If you reckon that you're ashore and the bird isn't, you're told to try the route's course, from the
-start to the estuary. That can miss the coast if the bird has strayed far, but a true bearing would
-give its track away.
+If you're steering for the estuary, and reckon that you're ashore when the bird isn't, you're told to
+try the route's course, from the start to the estuary. That can miss the coast if the bird has
+strayed far, but a true bearing would give its track away.
+
+## Steering
+Each leg's target begins as the estuary. To steer for a fix, press `t` while a heading is asked for.
+It steps through the islands, nearest to the start first, and the panel gives the target's bearing
+and range. A detour spends the bird's strength, and a long one can leave it short of land.
+
+The leg's course is that bearing, as it's shown when you fly the heading, or the route's course if
+the hint gives that. So a slip in your reckoning isn't charged again as bad steering, and restating
+afterward doesn't change the verdict. An island that's "right here" gives no course, and that leg's
+steering isn't graded or counted.
+
+To hold a course, turn into the wind. The crosswind is knots × sin(wind from − course), and the best
+heading is the course plus arcsin(crosswind ÷ 30), to the nearest degree. On course 060°, a wind from
+000° at 10 knots is 9 knots from the left, and the best heading is 043°. The help has a table of
+these turns, and its nearest column is always good enough. For a wind from behind, use 180° minus
+its angle to the course.
+
+| Verdict | Your heading is |
+|-|-|
+| good | within 3° of the best heading |
+| no allowance | otherwise within 3° of the course |
+| wrong side | otherwise within 3° of the best heading's mirror image about the course |
+| wide | anything else |
+
+If "no allowance" and "wrong side" both fit, the nearer wins, and a tie goes to "no allowance".
+
+No verdict or best heading is shown in flight. The debrief counts the legs that you steered well, and
+`s` lists each leg's course, best heading, heading and verdict, with advice on your commonest fault.
+Study a leg there to see its crosswind, how far off you were, and where each heading leads.
+"Flawless" takes landfall, no miss, and a good verdict on every graded leg.
 
 ## What's proved
 A proof covers every call that returns. That none panics is only tested.
@@ -79,6 +109,23 @@ is drawn as the form holds it, are only tested.
 
 That the screens draw these numbers and words in the right places is only tested.
 
+**The steering**
+- Enter keeps the leg's target and course along with its heading. The course is the target's bearing
+  from where you then believed the leg began, or the route's if you were steering for the estuary
+  from ashore. The next leg's target is the estuary.
+- A leg's grade follows from its course, wind and heading alone, and nothing changes those once it's
+  flown. A leg with no course has no verdict, and isn't counted.
+- Given the best heading, how far off you were and the verdict are as described above. You're told
+  "wrong side" only if you turned away from the best heading's side of the course.
+- Choosing a target changes nothing but the target. The leg that's flown, its minutes and the log
+  don't depend on it.
+- A flight is "Flawless" exactly when it has no miss, has landed and has only good verdicts. The
+  advice on steering is for the commonest other verdict, and there's none if all are good.
+
+The best heading itself is only tested, at every degree and speed of wind, and so is the help's table.
+So are the order of the targets, the crosswind that's shown, and that the course that's kept is the
+one that was drawn on the screen.
+
 **Restating**
 - Only `b` opens a restatement, and its fields begin empty. Once it's accepted, the question comes
   back with whatever you had typed there.
@@ -97,8 +144,9 @@ position, are only tested.
   An estimate that's logged in sight of an island is always followed by the offer of a fix, unless
   the flight is over.
 - The debrief and the study screen are shown only once the flight is over. No other screen can call
-  code that grades a leg, works out a run or a drift, or makes the ocean again, apart from flying
-  your heading and drawing the help's table. Screens are given the chart, and not the weather.
+  code that grades a leg, works out a run, a drift or a best heading, or makes the ocean again, apart
+  from flying your heading and drawing the help's tables. Screens are given the chart, and not the
+  weather.
 
 This stops at which code is called. The track follows from the log, so a screen that did its own
 trigonometry could still show it. That none does is only tested, by comparing every cell of two
@@ -127,7 +175,8 @@ Besides what's named above:
 - The other keys, and all that's drawn.
 
 ## The code
-In src/, `bird` flies the true track, `grading` grades a leg, and `flight` keeps the student's log
-beside them. `ocean` invents the chart and the weather, `pilot` checks that they can be crossed, and
-`plane` is the geometry. `form` holds what's typed, and `app` hands it to the flight. `view` chooses
-among the screens, which are `cockpit`, `debrief`, `study` and `help`. NOTES.md has the finer rules.
+In src/, `bird` flies the true track, `grading` grades a leg's estimate, `target` gives its course,
+`steering` grades its heading, and `flight` keeps the student's log beside them. `ocean` invents the
+chart and the weather, `pilot` checks that they can be crossed, and `plane` is the geometry. `form`
+holds what's typed, and `app` hands it to the flight. `view` chooses among the screens, which are
+`cockpit`, `debrief`, `study` and `help`. NOTES.md has the finer rules.

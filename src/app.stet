@@ -39,7 +39,12 @@ pub fn App.aim(self) -> Aim {
   @target.aim(@flight.chart(), @flight.belief())
 }
 
-pub fn App.next_target(edit self) { @target = @target.next(@flight.chart()) }
+pub fn App.next_target(edit self) {
+  // The flight is left alone, and so is what was typed.
+  claim self == App { ..old self, target: @target }
+
+  @target = @target.next(@flight.chart())
+}
 
 // Unless it's taking a restatement, the form asks for a heading while the flight is steering, and
 // for an estimate while it's reckoning, so its answer is the one that the flight is waiting for.
@@ -50,6 +55,13 @@ pub fn App.enter(edit self) {
   claim every heading: Bearing {
     if typed.offers_heading(heading) and not typed.has_decimal_mark() {
       @flight.headings() == (old @flight).headings() + [heading] and @flight.log == old @flight.log
+    }
+  }
+
+  // The leg keeps the target and the course that the screen had, and the next begins afresh.
+  claim every heading: Bearing {
+    if typed.offers_heading(heading) and not typed.has_decimal_mark() {
+      @flight.aims == old @flight.aims + [(old self).aim()] and @target is :estuary
     }
   }
 

@@ -132,7 +132,7 @@ pub fn Bird.fly(edit self, heading: Bearing) {
   }
 }
 
-fn next_leg(chart: Chart, from: Miles, heading: Bearing, spell: Spell) -> Leg {
+pub fn next_leg(chart: Chart, from: Miles, heading: Bearing, spell: Spell) -> Leg {
   claim result.heading == heading and result.wind == spell.wind and result.minutes <= spell.minutes
 
   // A leg ends early only at a lookout that finds something, and it ends at the first that does.

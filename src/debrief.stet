@@ -62,7 +62,7 @@ fn summary(app: App, outcome: Outcome) {
   if not app.is_reviewing_steering {
     ui.label("")
     bars(flight.charges())
-    ui.text(advice(flight, outcome.has_landed).text, style: styles.faint)
+    ui.text(advice(flight).text, style: styles.faint)
   } else if commonest_fault(verdicts) is some(fault) {
     ui.label("")
     ui.text(fault.text, style: styles.faint)
@@ -97,11 +97,17 @@ table Advice      | text: Str {
   distance        | "Next time, halve the minutes: at 30 knots, that's the air run in miles."
 }
 
-fn advice(flight: Flight, has_landed: Bool) -> Advice {
+fn advice(flight: Flight) -> Advice {
   // Praise is for a flight with no miss, and nobody is told off unless a leg misses by 2 nm or
   // more.
   claim (result is :flawless | :exact) == (flight.worst_miss() == 0)
   claim (result is :within_rounding) == (flight.worst_miss() == 1)
+
+  // A flight is flawless only if it also lands, with every graded leg steered well.
+  claim (result is :flawless)
+    == (flight.worst_miss() == 0
+      and flight.stage() is :over(Outcome { has_landed: true, .. })
+      and every verdict in flight.verdicts() { verdict is :good })
 
   // Advice is on the cause with the largest total. A tie goes to wind, and then to direction.
   spec totals = flight.charges()
@@ -115,6 +121,7 @@ fn advice(flight: Flight, has_landed: Bool) -> Advice {
 
   (charges, worst_miss) = (flight.charges(), flight.worst_miss())
   if worst_miss == 0 {
+    has_landed = flight.stage() is :over(outcome) and outcome.has_landed
     has_steered_well = flight.verdicts().all(verdict => verdict is :good)
     return if has_landed and has_steered_well { :flawless } else { :exact }
   }
@@ -147,6 +154,19 @@ table SteeringAdvice | text: Str {
 }
 
 fn commonest_fault(verdicts: [Verdict]) -> SteeringAdvice? {
+  claim (result is none) == every verdict in verdicts { verdict is :good }
+
+  // A tie goes to no allowance, and then to the wrong side.
+  spec first = verdicts.count(verdict => verdict is :no_allowance)
+  spec second = verdicts.count(verdict => verdict is :wrong_side)
+  spec third = verdicts.count(verdict => verdict is :wide)
+  claim match result {
+    some(:no_allowance) => first > 0 and first >= second and first >= third
+    some(:wrong_side) => second > first and second >= third
+    some(:wide) => third > first and third > second
+    none => true
+  }
+
   no_allowance = verdicts.count(verdict => verdict is :no_allowance)
   wrong_side = verdicts.count(verdict => verdict is :wrong_side)
   wide = verdicts.count(verdict => verdict is :wide)

@@ -39,7 +39,9 @@ pub type Flight {
   pub readonly aims: List<Aim> = [],
   may_take_fix: Bool = false,
 }
+  // Each leg has its target and its course, and nothing changes them once it's flown.
   claim @aims.size == @bird.legs.size
+  claim every method { (old @aims).is_prefix_of(@aims) }
 
   // The log has each leg that was flown, apart from one that's waiting for its estimate.
   claim @log.size <= @bird.legs.size <= @log.size + 1
@@ -177,12 +179,21 @@ pub fn Flight.worst_miss(self) -> Int {
 pub fn Flight.steering(self, index: Size) -> Steering? {
   require index < @aims.size
 
+  // The grade follows from the leg's course, wind and heading, none of which can change.
+  spec flown = @bird.legs[index]
+  claim match @aims[index].course {
+    some(course) => result == steering.grade(course, flown.wind, flown.heading)
+    none => result is none
+  }
+
   leg = @bird.legs[index]
   steering.grade(try @aims[index].course, leg.wind, leg.heading)
 }
 
 // The verdict on each leg whose steering is graded.
 pub fn Flight.verdicts(self) -> List<Verdict> {
+  claim result == range_list(0, @aims.size).filter_map(i => @steering(i)?.verdict)
+
   var verdicts = List<Verdict>()
   for index in 0..@aims.size {
     if @steering(index) is some(graded) { verdicts.push(graded.verdict) }
@@ -249,8 +260,15 @@ pub fn Flight.steer(edit self, heading: Bearing, target: Target = :estuary) {
   claim @headings() == (old self).headings() + [heading]
   claim @log == old @log
 
-  @may_take_fix = false
+  // The target plays no part in the leg, so it can't move the bird or use a minute.
+  claim (old self).stage() is :steering(stated)
+    and @bird.legs.last() == bird.next_leg(@bird.sea.chart, (old @bird).position(), heading, stated)
+
+  // The course comes from what the student believed, and not from where the bird was.
+  claim @aims == old @aims + [target.aim(@bird.sea.chart, (old self).belief())]
+
   @aims.push(target.aim(@bird.sea.chart, @belief()))
+  @may_take_fix = false
   @bird.fly(heading)
 }
 

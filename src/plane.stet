@@ -64,6 +64,8 @@ pub type Turn = Int where -180 < it <= 180
 
 // Returns the smaller turn from one bearing to another. A half turn is to the right.
 pub fn turn(from: Bearing, to: Bearing) -> Turn {
+  claim (from + result).floor_mod(360) == to
+
   rightward = (to - from).floor_mod(360)
   if rightward <= 180 { rightward } else { rightward - 360 }
 }

@@ -32,11 +32,37 @@ pub fn best_heading(course: Bearing, wind: Wind) -> Bearing {
 }
 
 pub fn grade(course: Bearing, wind: Wind, heading: Bearing) -> Steering {
+  claim result.course == course and result.best == best_heading(course, wind)
+  claim (result.best + result.off).floor_mod(360) == heading
+  claim result.verdict == verdict(course, result.best, heading)
+
   best = best_heading(course, wind)
   Steering { course, best, off: plane.turn(best, heading), verdict: verdict(course, best, heading) }
 }
 
+spec fn degrees_apart(one: Int, other: Int) -> Int {
+  min((one - other).floor_mod(360), (other - one).floor_mod(360))
+}
+
 fn verdict(course: Bearing, best: Bearing, heading: Bearing) -> Verdict {
+  spec to_best = degrees_apart(heading, best)
+  spec to_course = degrees_apart(heading, course)
+  spec to_mirror = degrees_apart(heading, 2 * course - best)
+  claim match result {
+    :good => to_best <= 3
+    :no_allowance => to_best > 3 and to_course <= 3 and to_course <= to_mirror
+    :wrong_side => to_best > 3 and to_mirror <= 3 and to_mirror < to_course
+    :wide => to_best > 3 and to_course > 3 and to_mirror > 3
+  }
+
+  // Nobody who turned the right way, or didn't turn at all, is told that they turned the wrong way.
+  spec needed = plane.turn(course, best)
+  spec made = plane.turn(course, heading)
+  claim if result is :wrong_side { needed < 0 < made or made < 0 < needed }
+
+  // Nobody is told off for making no allowance where none was needed.
+  claim if result is :no_allowance { needed != 0 }
+
   if plane.turn(best, heading).abs() <= tolerance_degrees { return :good }
 
   mirror_image = plane.turned(course, i32(plane.turn(best, course)))

@@ -34,6 +34,13 @@ pub data Aim { target: Target, course: Bearing?, is_route_course: Bool = false }
 
 // `from` is where the student believes the leg begins. The true position plays no part.
 pub fn Target.aim(self, sea: Chart, from: Miles) -> Aim {
+  claim result.target == self
+  claim result.is_route_course == (self is :estuary and sea.is_land(from))
+  claim result.course == match self {
+    :island(island) => island.position.minus(from).bearing()
+    :estuary => sea.estuary.minus(if sea.is_land(from) { sea.start } else { from }).bearing()
+  }
+
   // A student who has reckoned their way ashore would otherwise turn back for the estuary, and
   // circle at sea until the bird tires. A true bearing to the coast would give the track away.
   if self is :estuary and sea.is_land(from) {

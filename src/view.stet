@@ -9,6 +9,7 @@ import ./flight { Flight }
 import ./help
 import ./ocean { Wind }
 import ./plane
+import ./steering
 import ./study
 import ./styles
 import ./target { Aim }
@@ -19,6 +20,10 @@ pub fn show(edit app: App) {
   // Only the debrief and the study screen may grade a leg, or work out where one led. Every run and
   // drift comes from `travel`, which a flight needs to move the bird, and the help for its table.
   claim never uses plane.travel except [debrief.show, study.show, Flight.steer, help.reckoning_page]
+
+  // Only they may work out a best heading or a verdict, apart from the help's table, which isn't
+  // given the leg.
+  claim never uses steering.best_heading except [debrief.show, study.show, help.allowance_table]
 
   // No screen asks where the bird is, except through the calls whose claims say what they give
   // away.

@@ -245,6 +245,11 @@ test "s keeps the selected leg, and the next debrief opens on the reckoning" {
   expect on_ocean_12(badly_steered + "sr" + well_steered) == on_ocean_12(well_steered)
 }
 
+test "the selected leg stays in view when s shortens a long list" {
+  screen = on_ocean_12("270\r0 0\r".repeat(10) + "s" + "\x1b[B".repeat(9) + "s")
+  expect screen.contains("Error on each leg") and screen.contains("│  10  180 ")
+}
+
 test "the line of keys offers the other view, and still fits" {
   (keys, offer) = each(("", "s steering"), ("s", "s reckoning"))
   line = screen_after(keys_to_landfall + keys).lines()[23]
@@ -336,10 +341,10 @@ test "on any flight, each heading is graded from the screen that it was flown fr
 ) {
   set_time_limit(120s)
 
-  // The weather is cut short to keep the test quick, and a tall screen has room for every leg.
+  // Five winds and no room for the chart keep the test quick. A tall screen has room for every leg.
   var sea = ocean.invent(number), rows = List<Text>()
   sea.weather.truncate(5)
-  var player = Player.new(sea, (80, 40))
+  var player = Player.new(sea, (41, 32))
   while player.app.flight.stage() is not :over(_) {
     attempt = attempts[rows.size % 5]
     (heading, screen) = player.attempt(attempt, attempt.presses_of_t % 5, none)
@@ -360,7 +365,7 @@ test "on any flight, the targets change nothing in the debrief but the steering"
   set_time_limit(120s)
   var sea = ocean.invent(number)
   sea.weather.truncate(4)
-  var one = Player.new(copy sea), other = Player.new(sea)
+  var one = Player.new(copy sea, (41, 24)), other = Player.new(sea, (41, 24))
   while one.app.flight.stage() is not :over(_) {
     attempt = attempts[one.app.flight.log.size % 4]
     (heading, _) = one.attempt(attempt, attempt.presses_of_t % 5, none)

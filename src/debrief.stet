@@ -18,8 +18,7 @@ pub const rounding_miles = 1
 pub fn show(edit app: App, outcome: Outcome) {
   ui.row(height: :fill, () => {
     ui.column(width: :fixed(39), () => {
-      title = if outcome.has_landed { "Landfall" } else { "Down at sea" }
-      ui.panel(title, padding: (1, 0), () => summary(app, outcome))
+      ui.panel(outcome.ending.title, padding: (1, 0), () => summary(app, outcome))
       if app.is_reviewing_steering {
         ui.panel("Steering on each leg", height: :fill, padding: (1, 0), () => headings(edit app))
       } else {
@@ -53,8 +52,8 @@ pub fn switch_key(edit app: App) {
 fn summary(app: App, outcome: Outcome) {
   flight = app.flight
   end = outcome.track.last() else panic("a track has its start")
-  place = if outcome.has_landed { "Ashore" } else { "Worn out" }
-  ui.label("{place} {end.minus(flight.chart().estuary).length()} nm from the estuary,")
+  to_estuary = end.minus(flight.chart().estuary).length()
+  ui.label("{outcome.ending.bird_state} {to_estuary} nm from the estuary,")
   ui.label("{end.minus(flight.belief()).length()} nm from where you reckoned.")
   verdicts = flight.verdicts()
   good = verdicts.count(verdict => verdict is :good)
@@ -106,7 +105,7 @@ fn advice(flight: Flight) -> Advice {
   // A flight is flawless only if it also lands, with every graded leg steered well.
   claim (result is :flawless)
     == (flight.worst_miss() == 0
-      and flight.stage() is :over(Outcome { has_landed: true, .. })
+      and flight.stage() is :over(Outcome { ending: :landfall, .. })
       and every verdict in flight.verdicts() { verdict is :good })
 
   // Advice is on the cause with the largest total. A tie goes to wind, and then to direction.
@@ -121,7 +120,7 @@ fn advice(flight: Flight) -> Advice {
 
   (charges, worst_miss) = (flight.charges(), flight.worst_miss())
   if worst_miss == 0 {
-    has_landed = flight.stage() is :over(outcome) and outcome.has_landed
+    has_landed = flight.stage() is :over(outcome) and outcome.ending is :landfall
     has_steered_well = flight.verdicts().all(verdict => verdict is :good)
     return if has_landed and has_steered_well { :flawless } else { :exact }
   }

@@ -22,7 +22,12 @@ pub fn Entry.belief(self) -> Miles { @fix else @restated else @estimate }
 // What's in sight at the end of a leg.
 pub type Lookout = open_sea | island | land
 
-pub data Outcome { has_landed: Bool, track: List<Miles> }
+pub table Ending | title: Str    | bird_state: Str {
+  landfall       | "Landfall"    | "Ashore"
+  worn_out       | "Down at sea" | "Worn out"
+}
+
+pub data Outcome { ending: Ending, track: List<Miles> }
 
 // What the student is asked for next, with all that they may know.
 pub type Stage =
@@ -208,7 +213,7 @@ pub fn Flight.stage(self) -> Stage {
     == (@log.size == @bird.legs.size and (@bird.has_landed() or @bird.ahead.is_empty()))
 
   claim if result is :over(outcome) {
-    outcome.track == @bird.track and outcome.has_landed == @bird.has_landed()
+    outcome.track == @bird.track and (outcome.ending is :landfall) == @bird.has_landed()
   }
 
   // Before that, the bird's position is given only beside an island, once the estimate is in.
@@ -232,7 +237,8 @@ pub fn Flight.stage(self) -> Stage {
 
   if @log.size < @bird.legs.size { return :reckoning(@bird.legs[@log.size], @lookout()) }
   if @bird.has_landed() or @bird.ahead.is_empty() {
-    return :over(Outcome { has_landed: @bird.has_landed(), track: @bird.track })
+    ending: Ending = if @bird.has_landed() { :landfall } else { :worn_out }
+    return :over(Outcome { ending, track: @bird.track })
   }
 
   if @may_take_fix and @bird.island_in_sight() is some(island) {

@@ -33,7 +33,7 @@ test "the track is revealed only after the last estimate" {
   expect flight.stage() is :reckoning(_, :land)
   flight.log_estimate(at(0, 0))
   track: List<Miles> = [at(100, 100), at(120, 160), at(120, 205), at(120, 280), at(120, 300)]
-  expect flight.stage() == :over(Outcome { has_landed: true, track })
+  expect flight.stage() == :over(Outcome { ending: :landfall, track })
 }
 
 test "an island offers a fix, but only once the estimate is in" {

@@ -25,6 +25,7 @@ pub type Lookout = open_sea | island | land
 pub table Ending | title: Str    | bird_state: Str {
   landfall       | "Landfall"    | "Ashore"
   worn_out       | "Down at sea" | "Worn out"
+  stopped        | "Ended early" | "Stopped"
 }
 
 pub data Outcome { ending: Ending, track: List<Miles> }
@@ -43,6 +44,7 @@ pub type Flight {
   // they can take back or restate afterward.
   pub readonly aims: List<Aim> = [],
   may_take_fix: Bool = false,
+  has_stopped: Bool = false,
 }
   // Each leg has its target and its course, and nothing changes them once it's flown.
   claim @aims.size == @bird.legs.size
@@ -195,12 +197,12 @@ pub fn Flight.steering(self, index: Size) -> Steering? {
   steering.grade(try @aims[index].course, leg.wind, leg.heading)
 }
 
-// The verdict on each leg whose steering is graded.
+// The verdict on each logged leg whose steering is graded.
 pub fn Flight.verdicts(self) -> List<Verdict> {
-  claim result == range_list(0, @aims.size).filter_map(i => @steering(i)?.verdict)
+  claim result == range_list(0, @log.size).filter_map(i => @steering(i)?.verdict)
 
   var verdicts = List<Verdict>()
-  for index in 0..@aims.size {
+  for index in 0..@log.size {
     if @steering(index) is some(graded) { verdicts.push(graded.verdict) }
   }
 
@@ -208,12 +210,16 @@ pub fn Flight.verdicts(self) -> List<Verdict> {
 }
 
 pub fn Flight.stage(self) -> Stage {
-  // The track is shown exactly when the flight has ended and every estimate is in.
+  // The track is shown exactly when the student has stopped, or else the flight has ended and every
+  // estimate is in.
   claim (result is :over(_))
-    == (@log.size == @bird.legs.size and (@bird.has_landed() or @bird.ahead.is_empty()))
+    == (@has_stopped
+      or (@log.size == @bird.legs.size and (@bird.has_landed() or @bird.ahead.is_empty())))
 
   claim if result is :over(outcome) {
-    outcome.track == @bird.track and (outcome.ending is :landfall) == @bird.has_landed()
+    outcome.track == @bird.track
+      and (outcome.ending is :stopped) == @has_stopped
+      and (outcome.ending is :landfall) == (@bird.has_landed() and not @has_stopped)
   }
 
   // Before that, the bird's position is given only beside an island, once the estimate is in.
@@ -228,11 +234,15 @@ pub fn Flight.stage(self) -> Stage {
   claim if result is :steering(spell) { @bird.ahead.first() == spell }
 
   // The leg to be reckoned is the one just flown, and the lookout tells the truth.
-  claim (result is :reckoning(..)) == (@log.size < @bird.legs.size)
+  claim (result is :reckoning(..)) == (@log.size < @bird.legs.size and not @has_stopped)
   claim if result is :reckoning(leg, lookout) {
     leg == @bird.legs.last()
       and (lookout is :land) == @bird.has_landed()
       and (lookout is :open_sea) == (not @bird.has_landed() and @bird.island_in_sight() is none)
+  }
+
+  if @has_stopped {
+    return :over(Outcome { ending: :stopped, track: @bird.track })
   }
 
   if @log.size < @bird.legs.size { return :reckoning(@bird.legs[@log.size], @lookout()) }
@@ -346,10 +356,11 @@ pub fn Flight.can_retract(self) -> Bool {
     not @bird.has_landed() and not @bird.ahead.is_empty() and @bird.island_in_sight() is none
   }
 
-  // Anywhere else it can, until the next heading is flown.
+  // Anywhere else it can, until the next heading is flown or the student stops.
   claim if 0 < @log.size == @bird.legs.size
       and @lookout() is :open_sea
-      and not @bird.ahead.is_empty() {
+      and not @bird.ahead.is_empty()
+      and not @has_stopped {
     result
   }
 
@@ -365,4 +376,14 @@ pub fn Flight.retract_estimate(edit self) {
 
   _ = @log.pop()
   @may_take_fix = false
+}
+
+// There's nothing to debrief until the log has a leg.
+pub fn Flight.can_stop(self) -> Bool { not @log.is_empty() and @stage() is not :over(_) }
+
+// Ends the flight where the bird is. A fix that's on offer isn't taken.
+pub fn Flight.stop(edit self) {
+  require @can_stop()
+
+  @has_stopped = true
 }

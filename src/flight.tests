@@ -120,6 +120,37 @@ test "a leg for an island that's right here isn't graded" {
   expect flight.steering(0) is not none and flight.steering(1) is none
 }
 
+test "a flight can be stopped at any stage, once the log has a leg" {
+  var flight = Flight.new(strait())
+  expect not flight.can_stop()
+  flight.steer(0)
+  expect not flight.can_stop()
+  flight.log_estimate(at(100, 160))
+  expect flight.can_stop()
+  flight.steer(0)
+  expect flight.can_stop()
+  flight.log_estimate(at(100, 205))
+  expect flight.stage() is :sighting(..) and flight.can_stop()
+  expect not reckoned([at(0, 0), at(0, 0), at(0, 0), at(0, 0)]).can_stop()
+}
+
+test "a stopped flight is over, and its log can't be changed" {
+  var flight = reckoned([at(100, 160)])
+  flight.stop()
+  expect flight.stage() == :over(Outcome { ending: :stopped, track: [at(100, 100), at(120, 160)] })
+  expect flight.charges() == Charges { wind: 20 }
+  expect not flight.can_retract() and not flight.can_restate() and not flight.can_stop()
+  expect flight.restarted() == Flight.new(strait())
+}
+
+test "stopping with land below is no landfall, and only the logged legs have verdicts" {
+  var flight = reckoned([at(0, 0), at(0, 0), at(0, 0)])
+  flight.steer(0)
+  expect flight.stage() is :reckoning(_, :land)
+  flight.stop()
+  expect flight.stage() is :over(Outcome { ending: :stopped, .. }) and flight.verdicts().size == 3
+}
+
 type Guess { east: i16, north: i16, takes_fix: Bool, restated: (i16, i16)? }
 
 // Plays to the end, and uses the headings and the guesses again if they run out.

@@ -29,16 +29,17 @@ pub fn in_flight(sea: Chart, log: [Entry], belief: Miles, draft: Miles?) {
 }
 
 pub fn both_tracks(sea: Chart, log: [Entry], track: [Miles]) {
-  require track.size == log.size + 1
+  // A flight that was stopped can have one more leg than its log.
+  require log.size + 1 <= track.size <= log.size + 2
 
   ui.canvas((edit frame) => {
     var plot = Plot.new(frame.columns, frame.rows, landmarks(sea) + believed_positions(log) + track)
     background(edit plot, sea)
     believed_track(edit plot, log)
-    for leg in 0..log.size { plot.line(track[leg], track[leg + 1], :solid, styles.truth) }
+    for leg in 0..track.size - 1 { plot.line(track[leg], track[leg + 1], :solid, styles.truth) }
     mark_landmarks(edit plot, sea)
     if log.last() is some(entry) { plot.mark(entry.belief(), '◆', styles.believed) }
-    plot.mark(track[log.size], '●', styles.truth)
+    plot.mark(track[track.size - 1], '●', styles.truth)
     name_landmarks(edit plot, sea)
     frame = plot.frame
   })

@@ -2,6 +2,7 @@
 import extra/term_ui as ui
 import extra/tui { Run }
 import ./app { App }
+import ./bird { Leg }
 import ./chart
 import ./flight { Flight, Outcome }
 import ./grading { Charges }
@@ -22,7 +23,12 @@ pub fn show(edit app: App, outcome: Outcome) {
       if app.is_reviewing_steering {
         ui.panel("Steering on each leg", height: :fill, padding: (1, 0), () => headings(edit app))
       } else {
-        ui.panel("Error on each leg, in nm", height: :fill, padding: (1, 0), () => legs(edit app))
+        ui.panel(
+          "Error on each leg, in nm",
+          height: :fill,
+          padding: (1, 0),
+          () => legs(edit app, outcome.unlogged),
+        )
       }
     })
 
@@ -130,13 +136,19 @@ fn advice(flight: Flight) -> Advice {
   if charges.direction >= charges.distance { :direction } else { :distance }
 }
 
-fn legs(edit app: App) {
+fn legs(edit app: App, unlogged: Leg?) {
   ui.label("leg  min wind   dir   dist   miss", style: styles.faint)
   app.selected_leg = ui.list("legs", app.flight.log.size, app.selected_leg, index => {
     ui.label(
       table_row("{index + 1}", app.flight.log[index].leg.minutes, app.flight.grade(index).charges)
     )
   })
+
+  // It has nothing to grade or study, but the minutes wouldn't add up without it.
+  if unlogged is some(leg) {
+    number = app.flight.log.size + 1
+    ui.label("{right(number, 3)} {right(leg.minutes, 4)} not logged", style: styles.faint)
+  }
 
   ui.label(table_row("all", app.flight.minutes_flown(), app.flight.charges()), style: styles.strong)
 }

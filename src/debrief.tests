@@ -377,3 +377,43 @@ test "on any flight, the targets change nothing in the debrief but the steering"
   expect flight.charges() == other_flight.charges()
   expect flight.minutes_left() == other_flight.minutes_left()
 }
+
+fn stopped_on_ocean_12(keys: Str) -> Player {
+  var player = Player.new(ocean.invent(12))
+  _ = player.press(keys)
+  player.app.flight.stop()
+  player
+}
+
+test "a leg that's flown but not logged keeps its minutes, and isn't graded or studied" {
+  // The second leg is flown wide, and its estimate is never given, or is taken back.
+  var player = stopped_on_ocean_12("115\r272 449\r" + "180\r" + each("", "1 2\ru"))
+  screen = player.press("")
+  expect screen.contains("flown 8h00, strength for 23h30")
+  expect screen.contains("│   1  240    0 ") and screen.contains("│   2  240 not logged ")
+  expect numbers_after(screen, "│ all ") == [480, 0, 0, 0, 0]
+  expect screen.contains("Stopped 367 nm") and screen.contains("164 nm from where you reckoned.")
+  expect screen.contains("Steered well on 1 of 1 leg.") and screen.contains("reckoning was exact.")
+
+  // The true track runs on past the estimate, so each has its mark, besides the legend's.
+  expect screen.count("●") == 2 and screen.count("◆") == 2
+
+  expect steering_rows(player.press("s")) == ["1 111° 115° 115° good"]
+  expect player.press("\x1b[B\r\x1b[B").contains("Leg 1 of 1")
+}
+
+test "a flight that's stopped with land below isn't flawless" {
+  var player = stopped_on_ocean_12(well_steered.trim_suffix("664 298\r"))
+  screen = player.press("")
+  expect screen.contains("Ended early") and screen.contains("Steered well on 3 of 3 legs.")
+  expect screen.contains("Your reckoning was exact.") and not screen.contains("Flawless")
+}
+
+test "the unlogged leg and the total stay in view under a long list" {
+  var player = stopped_on_ocean_12("270\r0 0\r".repeat(9) + "270\r")
+  screen = player.press("\x1b[B".repeat(8))
+  expect screen.contains("Ended early") and screen.contains("flown 31h30, strength for 0h00")
+  expect screen.lines()[19].starts_with("│   9 ")
+  expect screen.lines()[20].starts_with("│  10  180 not logged")
+  expect screen.lines()[21].starts_with("│ all 1890 ")
+}

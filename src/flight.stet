@@ -28,7 +28,9 @@ pub table Ending | title: Str    | bird_state: Str {
   stopped        | "Ended early" | "Stopped"
 }
 
-pub data Outcome { ending: Ending, track: List<Miles> }
+// A student who stops while an estimate is asked for leaves a leg that's flown but not logged. It's
+// the last on the track.
+pub data Outcome { ending: Ending, track: List<Miles>, unlogged: Leg? = none }
 
 // What the student is asked for next, with all that they may know.
 pub type Stage =
@@ -242,7 +244,8 @@ pub fn Flight.stage(self) -> Stage {
   }
 
   if @has_stopped {
-    return :over(Outcome { ending: :stopped, track: @bird.track })
+    unlogged = @bird.legs.get(@log.size)
+    return :over(Outcome { ending: :stopped, track: @bird.track, unlogged })
   }
 
   if @log.size < @bird.legs.size { return :reckoning(@bird.legs[@log.size], @lookout()) }

@@ -19,6 +19,7 @@ It needs a terminal of 80 by 24 or more, with a font that has braille dots.
 | Reckoning | Miles east, Enter, miles north, Enter. Tab switches between them |
 | Steering or reckoning | `b` lets you restate where the leg begins. Type it as an estimate, or leave with Escape |
 | At an island | Enter takes the fix, and `k` keeps your own reckoning |
+| Once the log has a leg | `q` and then `d` ends the flight early, and opens its debrief |
 | After the flight | Up and Down choose a leg, and Enter studies it. `s` switches between the reckoning and the steering. `r` flies again, and `n` starts the next ocean |
 | At any time | `?` opens the help, where Left and Right turn between reckoning and steering. `q` quits |
 
@@ -37,6 +38,16 @@ leg, or one that begins at a fix that you took.
 If you're steering for the estuary, and reckon that you're ashore when the bird isn't, you're told to
 try the route's course, from the start to the estuary. That can miss the coast if the bird has
 strayed far, but a true bearing would give its track away.
+
+## Stopping early
+`q` asks before it abandons a flight. Once your log has a leg, you can answer `d` to stop there and be
+debriefed. The legs that you've logged are graded just as if you had flown on, but there's no
+landfall, and the flight can't be resumed. Whatever you had typed but not entered is dropped, and at
+a sighting the fix isn't taken.
+
+If you stop between a heading and its estimate, the bird has already flown that leg. It's on the true
+track, and is listed as "not logged" so that the minutes add up, but it isn't graded. The distance
+"from where you reckoned" then includes its run.
 
 ## Steering
 Each leg's target begins as the estuary. To steer for a fix, press `t` while a heading is asked for.

@@ -144,3 +144,10 @@ pub fn App.stop_restating(edit self) {
 
   @form = @interrupted.take() else panic("a question was interrupted")
 }
+
+// Ends the flight, and opens its debrief on the reckoning. Whatever was being typed is dropped.
+pub fn App.stop_early(edit self) {
+  // allow(slow-guard): the stage is checked once for a key
+  @flight.stop()
+  self = App { flight: @flight }
+}

@@ -380,9 +380,62 @@ test "on any flight, the targets change nothing in the debrief but the steering"
 
 fn stopped_on_ocean_12(keys: Str) -> Player {
   var player = Player.new(ocean.invent(12))
-  _ = player.press(keys)
-  player.app.flight.stop()
+  _ = player.press(keys + "qd")
   player
+}
+
+test "a flight that's ended early is debriefed, with no landfall" {
+  var player = stopped_on_ocean_12("115\r272, 449\r")
+  screen = player.press("")
+  expect screen.contains("Ended early") and screen.contains("Stopped 419 nm from the estuary,")
+  expect screen.contains("│ 0 nm from where you reckoned.")
+  expect screen.contains("Steered well on 1 of 1 leg.")
+  expect screen.contains("Your reckoning was exact.") and not screen.contains("Flawless")
+  expect numbers_after(screen, "│   1 ") == [240, 0, 0, 0, 0] and not screen.contains("│   2 ")
+  expect screen.contains("flown 4h00, strength for 27h30")
+  expect screen.contains("● true") and screen.contains("◆ believed")
+  _ = player.press("q")
+  expect player.session.has_quit()
+}
+
+test "stopping drops a heading that wasn't entered, and the logged legs are graded as usual" {
+  var player = stopped_on_ocean_12("111\r251, 457\r" + "096\r394, 402\r" + "12")
+  screen = player.press("")
+  expect screen.contains("Stopped 266 nm") and screen.contains("│ 24 nm from where you reckoned.")
+  expect numbers_after(screen, "│   1 ") == [240, 24, 0, 0, 24]
+  expect numbers_after(screen, "│   2 ") == [240, 0, 0, 0, 0]
+  expect numbers_after(screen, "│ all ") == [480, 24, 0, 0, 24]
+  expect screen.contains("Next time, add the drift")
+  expect steering_rows(player.press("s"))
+    == ["1 111° 115° 111° no allowance", "2 111° 096° 096° good"]
+  expect player.press("\r").contains("Leg 1 of 2")
+}
+
+test "stopping at a sighting doesn't take the fix" {
+  (fix, gap) = each(("", 10), ("\r", 0))
+  expect on_ocean_12("t083\r282, 505\r").contains("It's Noddy Atoll!")
+  var player = stopped_on_ocean_12("t083\r282, 505\r" + fix)
+  screen = player.press("")
+  expect screen.contains("Stopped 438 nm") and screen.contains("│ {gap} nm from where you reckoned")
+  expect numbers_after(screen, "│   1 ")[1..] == [0, 10, 0, 10]
+  expect steering_rows(player.press("s"))[0].ends_with("083° good")
+}
+
+test "a stopped flight's gap is from a restatement only if that was entered" {
+  (restatement, gap) = each(("b275, 457\r", 0), ("b275", 100), ("b275, 457", 100))
+  screen = on_ocean_12("111\r275, 357\r{restatement}qd")
+  expect screen.contains("Stopped 419 nm") and screen.contains("│ {gap} nm from where you reckoned")
+  expect numbers_after(screen, "│   1 ") == [240, 0, 70, 30, 100]
+}
+
+test "after stopping, the same ocean can be flown from the start, or the next one" {
+  stopped = "115\r272, 449\r" + each("", "t9", "b1", "096\r4") + "qd"
+  again = on_ocean_12(stopped + "r")
+  expect again == on_ocean_12("") and again.contains("strength for 31h30")
+  finished = on_ocean_12(stopped + "r" + well_steered)
+  expect finished.contains("Landfall") and finished.contains("Flawless")
+  next = on_ocean_12(stopped + "n")
+  expect next.contains("ocean 13") and next.contains("Leg 1")
 }
 
 test "a leg that's flown but not logged keeps its minutes, and isn't graded or studied" {

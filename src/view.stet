@@ -88,6 +88,7 @@ fn quit_dialog(edit app: App) {
   ui.dialog("quit", "Abandon this flight?", () => {
     if ui.is_pressed(:char('y'), help: "quit") { ui.quit() }
     if ui.is_pressed(:char('n'), help: "fly on") or ui.is_pressed(:escape) { app.dialog = none }
+    if app.flight.can_stop() and ui.is_pressed(:char('d'), help: "debrief") { app.stop_early() }
     ui.key_help()
   })
 }

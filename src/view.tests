@@ -16,6 +16,23 @@ test "q asks first only if a flight would be lost" {
   expect screen_after("0\r12q3" + each("n", "\x1b")) == screen_after("0\r12")
 }
 
+test "the question offers a debrief, and outside it d is an ordinary character" {
+  var player = Player.new(ocean.invent(12))
+  expect player.press("115\r272, 449\r9q").contains("y quit  n fly on  d debrief")
+  expect player.press(each("n", "\x1b")).contains("Heading      9_")
+  expect player.press("d").contains("Heading      9d_")
+  expect player.press("?d?").contains("Heading      9d_")
+  expect screen_after(keys_to_sighting + "d") == screen_after(keys_to_sighting)
+  expect has_quit_after(keys_to_sighting + "qy")
+}
+
+test "no debrief is offered while the log is empty" {
+  keys = each("0\rq", "0\r100\r160\ruq")
+  screen = screen_after(keys)
+  expect screen.contains("y quit  n fly on") and not screen.contains("debrief")
+  expect screen_after(keys + "d") == screen
+}
+
 test "the help fits on the screen, and leaves what was typed alone" {
   screen = screen_after("?\x1b[C")
   expect screen.contains("Type a heading") and screen.contains("you reach 152 E 110 N")

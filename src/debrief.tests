@@ -470,3 +470,50 @@ test "the unlogged leg and the total stay in view under a long list" {
   expect screen.lines()[20].starts_with("│  10  180 not logged")
   expect screen.lines()[21].starts_with("│ all 1890 ")
 }
+
+// What the student has done since their last estimate, when they stop.
+const last_keys = ["", "t12", "b1 2", "u", "90\r", "90\r1 2", "90\rb1 2"]
+
+test "on any flight, stopping grades the logged legs as flying on would, and loses no minute" (
+  number: u32,
+  attempts: [Attempt; 3],
+  more_legs: u8,
+  choice: u8,
+) {
+  set_time_limit(120s)
+
+  // Five winds and no room for the chart keep the test quick. A tall screen has room for every leg.
+  var sea = ocean.invent(number)
+  sea.weather.truncate(5)
+  var player = Player.new(sea, (41, 32))
+  for attempt in attempts[..1 + more_legs % 3] {
+    _ = player.attempt(attempt, attempt.presses_of_t % 5, none)
+    if player.app.flight.stage() is :over(_) { return }
+  }
+
+  _ = player.press(last_keys[choice % last_keys.size])
+  before = copy player.app.flight
+  screen = player.press("qd")
+  legs = before.log.size
+  expect screen.contains("Ended early") == (legs > 0)
+  if legs == 0 { return }
+
+  is_unlogged = before.stage() is :reckoning(..)
+  var flown_on = Player.new(sea, (41, 32))
+  flown_on.app.flight = before
+  if is_unlogged { flown_on.app.flight.log_estimate(at(0, 0)) }
+  flown_on.finish()
+  finished = flown_on.press("")
+  for leg in 1..=legs {
+    expect numbers_after(screen, "│ {right(leg, 3)} ")
+      == numbers_after(finished, "│ {right(leg, 3)} ")
+  }
+
+  expect steering_rows(player.press("s")) == steering_rows(flown_on.press("s"))[..legs]
+
+  rows = legs + if is_unlogged { 1 } else { 0 }
+  minutes =
+    List.filled_by(rows, index => numbers_after(screen, "│ {right(index + 1, 3)} ")[0]).sum()
+  expect minutes == before.minutes_flown() and numbers_after(screen, "│ all ")[0] == minutes
+  expect player.app.flight.minutes_left() == before.minutes_left()
+}

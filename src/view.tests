@@ -49,7 +49,7 @@ test "the help's example is right" {
 // Whole numbers are among the keys, so that a short run of them can reach the debrief.
 const strokes = [
   "0\r", "180\r", "120\r", "9999\r", "-9999\r", "7", "-", ".", "\r", "\t", "\x7f", "\x1b", "\x1b[A",
-  "\x1b[B", "k", "u", "r", "n", "q", "?", "b", ",", " ", "t", "s", "\x1b[C",
+  "\x1b[B", "k", "u", "r", "n", "q", "?", "b", ",", " ", "t", "s", "\x1b[C", "d", "qd",
 ]
 
 type Choices = List<u8> where it.size <= 60
@@ -67,6 +67,23 @@ test "no keys break the screen, at any stage or size" (
     expect (app.form.focus is :heading)
       == (app.flight.stage() is not :reckoning(..) and not app.is_restating())
     if app.is_restating() { expect app.flight.can_restate() }
+  }
+}
+
+test "no keys resume a flight that was stopped" (typed: u8, choices: Choices) {
+  // No room for the chart keeps the test quick.
+  first_leg = "0\r100\r160\r".size
+  var player = Player.new(strait(), (41, 24))
+  keys = keys_to_landfall[..first_leg + typed % (keys_to_landfall.size - first_leg)]
+  expect player.press(keys + "qd").contains("Ended early")
+  stopped = copy player.app.flight
+  for choice in choices {
+    key = strokes[choice % strokes.size]
+    _ = player.press(key)
+    if player.app.flight != stopped {
+      expect key is "r" | "n" and player.app.flight.minutes_flown() == 0
+      return
+    }
   }
 }
 

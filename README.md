@@ -149,11 +149,21 @@ one that was drawn on the screen.
 Which legs offer `b`, that Escape leaves a restatement, and that the screens show the restated
 position, are only tested.
 
+**Stopping early**
+- A flight can be stopped at any stage once its log has a leg, and only `d` stops it.
+- Stopping doesn't move the bird, use a minute, take a fix, or enter anything that you had typed. It
+  changes no logged leg's charges or verdict, and is never landfall.
+- The logged legs' minutes, with those of a leg that was left unlogged, are exactly the time flown.
+- A flight that's over stays over, with the same track, log and courses.
+
+That the question offers `d`, that the debrief's rows match those of a flight that went on, and that
+`r` and `n` begin afresh, are only tested.
+
 **What's hidden**
-- The flight's stage gives out its track only once it has ended and your last estimate is in. Before
-  that it gives the bird's position only within sight of an island, and a fix is the true position.
-  An estimate that's logged in sight of an island is always followed by the offer of a fix, unless
-  the flight is over.
+- The flight's stage gives out its track only once you've stopped, or it has ended and your last
+  estimate is in. Before that it gives the bird's position only within sight of an island, and a fix
+  is the true position. An estimate that's logged in sight of an island is always followed by the
+  offer of a fix, unless the flight is over.
 - The debrief and the study screen are shown only once the flight is over. No other screen can call
   code that grades a leg, works out a run, a drift or a best heading, or makes the ocean again, apart
   from flying your heading and drawing the help's tables. Screens are given the chart, and not the

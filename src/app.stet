@@ -1,5 +1,5 @@
 // The state of the interface, and what the student can do to it.
-import ./flight { Flight }
+import ./flight { Flight, Outcome }
 import ./form { Field, Form, Refusal }
 import ./ocean { Ocean }
 import ./plane { Bearing, Miles }
@@ -147,6 +147,11 @@ pub fn App.stop_restating(edit self) {
 
 // Ends the flight, and opens its debrief on the reckoning. Whatever was being typed is dropped.
 pub fn App.stop_early(edit self) {
+  // Nothing that was typed is flown, logged or restated.
+  claim @flight.log == old @flight.log and @flight.headings() == (old @flight).headings()
+  claim @flight.stage() is :over(Outcome { ending: :stopped, .. })
+  claim @dialog is none and not @is_studying and not @is_reviewing_steering
+
   // allow(slow-guard): the stage is checked once for a key
   @flight.stop()
   self = App { flight: @flight }

@@ -87,6 +87,13 @@ pub type Flight {
     }
   }
 
+  // A flight that's over can't be resumed, and nothing changes what its debrief is made from.
+  claim every method {
+    if (old self).stage() is :over(_) {
+      @stage() == (old self).stage() and @log == old @log and @aims == old @aims
+    }
+  }
+
 pub fn Flight.new(take sea: Ocean) -> Flight { Flight { bird: Bird.new(sea), log: [] } }
 
 // Returns a new attempt at the same ocean.
@@ -222,6 +229,12 @@ pub fn Flight.stage(self) -> Stage {
     outcome.track == @bird.track
       and (outcome.ending is :stopped) == @has_stopped
       and (outcome.ending is :landfall) == (@bird.has_landed() and not @has_stopped)
+  }
+
+  // Every minute that was flown is in a logged leg, or in the one that a stop left unlogged.
+  claim if result is :over(outcome) {
+    @log.sum(entry => entry.leg.minutes) + (outcome.unlogged?.minutes else 0)
+      == @bird.legs.sum(leg => leg.minutes)
   }
 
   // Before that, the bird's position is given only beside an island, once the estimate is in.
@@ -382,11 +395,26 @@ pub fn Flight.retract_estimate(edit self) {
 }
 
 // There's nothing to debrief until the log has a leg.
-pub fn Flight.can_stop(self) -> Bool { not @log.is_empty() and @stage() is not :over(_) }
+pub fn Flight.can_stop(self) -> Bool {
+  claim result == (@log.size > 0 and @stage() is :steering(_) | :reckoning(..) | :sighting(..))
+
+  not @log.is_empty() and @stage() is not :over(_)
+}
 
 // Ends the flight where the bird is. A fix that's on offer isn't taken.
 pub fn Flight.stop(edit self) {
   require @can_stop()
+
+  claim @stage() is :over(Outcome { ending: :stopped, .. })
+
+  // No fix is taken, and no minute is used or given back.
+  claim @bird == old @bird and @log == old @log and @aims == old @aims
+  claim @minutes_left() == (old self).minutes_left()
+
+  // Stopping neither costs nor saves anything on a leg that's logged.
+  claim every i in 0..@log.size {
+    @grade(i) == (old self).grade(i) and @steering(i) == (old self).steering(i)
+  }
 
   @has_stopped = true
 }

@@ -25,6 +25,7 @@ claim never uses Form.type_char except [cockpit.type_into]
 claim never uses App.start_restating except [cockpit.restate_key]
 claim never uses App.retype_estimate except [cockpit.steering]
 claim never uses Flight.retract_estimate except [App.retype_estimate]
+claim never uses Flight.stop except [App.stop_early]
 
 // A dead reckoning drill. Guide a godwit across an ocean without seeing where it really is.
 data Options {

@@ -39,6 +39,9 @@ pub fn show(edit app: App) {
   claim never uses ocean.invent except [debrief.show]
   claim never uses Flight.restarted except [debrief.show]
 
+  // Stopping gives out the track, so only the answer to "Abandon this flight?" may do it.
+  claim never uses Flight.stop except [quit_dialog]
+
   // Those two screens are shown only once the flight is over.
   claim before debrief.show(shown, _) { shown.flight.stage() is :over(_) }
   claim before study.show(shown) { shown.flight.stage() is :over(_) }
@@ -85,6 +88,11 @@ fn ask_to_quit(edit app: App) {
 }
 
 fn quit_dialog(edit app: App) {
+  // A flight is stopped only when the student asks, and only once it has a leg to debrief.
+  claim before App.stop_early(asked) {
+    asked.flight.can_stop() and last ui.is_pressed(key) returned true and key == :char('d')
+  }
+
   ui.dialog("quit", "Abandon this flight?", () => {
     if ui.is_pressed(:char('y'), help: "quit") { ui.quit() }
     if ui.is_pressed(:char('n'), help: "fly on") or ui.is_pressed(:escape) { app.dialog = none }

@@ -87,14 +87,14 @@ A proof covers every call that returns. That none panics is only tested.
   given. No estimate, fix or restatement moves the bird.
 - A leg's air run and its drift are each right to half a mile east and north, by a table of sines.
   The table itself is tested, at every degree.
-- A leg ends at the first lookout that finds land or a new island, or else when its wind does.
+- The bird looks around every 10 minutes. A leg ends the first time that it finds land below or a new
+  island within 15 miles, or else when the leg's time is up.
 - The legs' minutes are exactly the time flown. With the time left, they're exactly the time that
   you started with, and every leg uses some up. One that's cut short hands on the rest, in its wind.
 
 **What you type**
-- A character goes on the end of its field, and changes no other field. The exceptions are a second
-  decimal point, and a space that leads on to an empty North, which drops one comma that's directly
-  before it.
+- A character goes on the end of its field, and changes no other field. But a second decimal point is
+  dropped, and a space may move you on to an empty North, dropping a comma that's directly before it.
 - Backspace erases one digit at a time.
 - Enter flies, logs or restates exactly the number that the fields spell, with 360 as north. It
   accepts every whole number that's in range, and no other key steers, logs or restates.
@@ -102,8 +102,8 @@ A proof covers every call that returns. That none panics is only tested.
 - An estimate stays as it was logged unless you take it back with `u`, which you can't at an island
   or at the end.
 
-That each key reaches the form once, that a space leads on when it should, and that a field
-is drawn as the form holds it, are only tested.
+That each key is handled once, that a space moves you on when it should, and that a field shows what
+it holds, are only tested.
 
 **The grade**
 - Each leg is graded from where you believed it began. Its error is only what it added to the gap
@@ -118,7 +118,9 @@ is drawn as the form holds it, are only tested.
 - The debrief chooses praise for no miss, "within rounding" for a worst miss of 1 nm, and otherwise
   advice on the cause with the largest total.
 
-That the screens draw these numbers and words in the right places is only tested.
+The causes are inferred from your estimate alone, so one slip can be taken for another. The two
+distances at the top of the debrief are only tested, and so is where the screens draw these numbers
+and words.
 
 **The steering**
 - Enter keeps the leg's target and course along with its heading. The course is the target's bearing
@@ -142,36 +144,38 @@ one that was drawn on the screen.
   back with whatever you had typed there.
 - The leg is graded from your last restatement. If that's where the leg really began, and you log
   where it really ended, the leg costs nothing, whatever you were charged before.
-- Restating doesn't move the bird, use a minute, or change what the flight's stage gives out. It
-  changes nothing that an earlier leg is graded from.
+- Restating doesn't move the bird, use a minute, or reveal anything of the true track. It changes
+  nothing that an earlier leg is graded from.
 - Taking back an estimate takes back the restatement under it, and nothing further up the log.
 
 Which legs offer `b`, that Escape leaves a restatement, and that the screens show the restated
 position, are only tested.
 
 **Stopping early**
-- A flight can be stopped at any stage once its log has a leg, and only `d` stops it.
+- A flight can be stopped at any point once its log has a leg. The screens ask for a stop only when
+  you press `d`.
 - Stopping doesn't move the bird, use a minute, take a fix, or enter anything that you had typed. It
   changes no logged leg's charges or verdict, and is never landfall.
 - The logged legs' minutes, with those of a leg that was left unlogged, are exactly the time flown.
 - A flight that's over stays over, with the same track, log and courses.
 
-That the question offers `d`, that the debrief's rows match those of a flight that went on, and that
-`r` and `n` begin afresh, are only tested.
+That nothing else ends a flight early and shows its track, such as `k` at an island, is only tested.
+So is that the question offers `d`, that the debrief's rows match those of a flight that went on, and
+that `r` and `n` begin afresh.
 
 **What's hidden**
-- The flight's stage gives out its track only once you've stopped, or it has ended and your last
-  estimate is in. Before that it gives the bird's position only within sight of an island, and a fix
-  is the true position. An estimate that's logged in sight of an island is always followed by the
-  offer of a fix, unless the flight is over.
+- The screens are given the true track only once the flight has been stopped, or has ended with your
+  last estimate in. Before that they're given the bird's position only within sight of an island.
+- An estimate that's logged in sight of an island is always followed by the offer of a fix, unless the
+  flight is over. A fix is the true position.
 - The debrief and the study screen are shown only once the flight is over. No other screen can call
   code that grades a leg, works out a run, a drift or a best heading, or makes the ocean again, apart
   from flying your heading and drawing the help's tables. Screens are given the chart, and not the
   weather.
 
-This stops at which code is called. The track follows from the log, so a screen that did its own
-trigonometry could still show it. That none does is only tested, by comparing every cell of two
-flights that have the same keys and different winds.
+These proofs cover what the screens are given and which code they call. The track follows from the log,
+so a screen that did its own trigonometry could still show it. That none does is only tested, by
+comparing every cell of two flights that have the same keys and different winds.
 
 **The oceans**
 - In every ocean the estuary is land, and the bird has the strength for 38 miles beyond it, even with

@@ -61,9 +61,11 @@
   "Type a whole number.", and what was typed stays.
 - The cause of an error is inferred from the estimate alone, so a slip that happens to look like
   another is taken for it.
-- Wind that's left out or reversed is forgotten wind. It's blamed only if that explains at least half
-  of the miss, and is charged the miles that getting it right would have saved. If both slips explain
-  as much, the wind is taken to be left out.
+- Each of README.md's three slips with the wind is blamed only if it explains at least half of the
+  miss, and is charged the miles that getting it right would have saved. A tie goes to wind left out,
+  and then to wind reversed.
+- The third slip's run is rounded to whole miles east and north, with a half away from zero. A leg
+  with no drift, or no true run, has no such slip.
 - The rest of a miss is shared between distance and direction by the law of cosines. If the student's
   run has length a, the run it's compared with has length b, and their ends are g apart, none of
   these rounded, distance gets the rest times (a − b)² / g², to the nearest mile. An exact half goes

@@ -30,6 +30,10 @@ decimal one.
 The bird flies at 30 knots, and a wind is named for where it blows from. So 120 minutes on heading
 060° is 52 miles east and 30 north, and a wind from 000° at 10 knots adds 20 miles south.
 
+Three slips count as forgotten wind: leaving it out, reversing it, and forgetting that it changes your
+speed, so that you reckon minutes ÷ 2 miles in the direction of the true run. A slip of distance can
+be taken for the third.
+
 If you notice an earlier slip, press `b` and restate where the present leg begins. That's free, and
 the leg is graded from there, so the slip is charged only on the leg where you made it. If you jump to
 the right position without `b`, the jump is charged as a second error. You can't restate the first
@@ -110,8 +114,9 @@ it holds, are only tested.
   between your belief and the truth, so a slip that you carry on from isn't charged again.
 - On each leg the three causes add up exactly to the miss, which is the error's length to the nearest
   mile, and is zero only for the right answer.
-- The wind is blamed exactly when leaving it out or reversing it explains half of the miss or more,
-  and is charged the miles that getting it right would have saved.
+- The wind is blamed exactly when one of its three slips explains half of the miss or more,
+  and is charged the miles that getting it right would have saved. Where the third slip leads is
+  only tested.
 - What's left of the miss is shared between distance and direction by the law of cosines, to the
   nearest mile.
 - A flight's total, and each cause's, is the sum of its legs', and its worst miss is its worst leg's.

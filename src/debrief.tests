@@ -517,3 +517,20 @@ test "on any flight, stopping grades the logged legs as flying on would, and los
   expect minutes == before.minutes_flown() and numbers_after(screen, "│ all ")[0] == minutes
   expect player.app.flight.minutes_left() == before.minutes_left()
 }
+
+test "steering for the wind and then reckoning at 30 knots is forgotten wind" {
+  var player = stopped_on_ocean_12("115\r272 449\r" + each("", "t") + "096\r384 406\r")
+  screen = player.press("")
+  expect numbers_after(screen, "│   2 ") == [240, 33, 0, 0, 33] and screen.contains("add the drift")
+  expect player.press("\x1b[B\r").contains("The wind changed your speed too.")
+}
+
+fn charges_on_leg_2(estimate: Str) -> List<Int> {
+  copy numbers_after(on_ocean_12("115\r272 449\r096\r{estimate}\rqd"), "│   2 ")[1..]
+}
+
+test charges_on_leg_2 {
+  "384 403" => [29, 3, 0, 32]
+  "400 400" => [0, 0, 16, 16]
+  "391 436" => [48, 0, 0, 48]
+}

@@ -2,12 +2,8 @@
 import ./bird { Leg }
 import ./plane { Miles, leads_to }
 
-// What the student seems to have done with the wind, and how many drifts that adds to the air run.
-pub table WindUse | drifts: Int {
-  allowed_for     | 1
-  left_out        | 0
-  reversed        | -1
-}
+// What the student seems to have done with the wind.
+pub type WindUse = allowed_for | left_out | reversed | speed_left_out
 
 // An error in miles, by its cause.
 pub data Charges { wind: Size = 0, direction: Size = 0, distance: Size = 0 }
@@ -42,24 +38,29 @@ pub fn grade(leg: Leg, from: Miles, estimate: Miles) -> Grade {
   claim result.charges.total() == result.error.length()
   claim (result.charges.total() == 0) == (estimate == result.answer)
 
-  // The wind is blamed exactly when leaving it out, or reversing it, explains at least half of the
+  // The wind is blamed exactly when one of the three slips with it explains at least half of the
   // miss. It's then charged the miles that getting it right would have saved.
   spec miss = result.error.length()
   spec beyond_air_run = estimate.minus(from).minus(leg.air_run())
   spec if_left_out = beyond_air_run.length()
   spec if_reversed = beyond_air_run.plus(leg.drift()).length()
-  spec saved = miss - min(if_left_out, if_reversed)
+  spec if_speed_left_out = estimate.minus(from).minus(run_at_airspeed(leg)).length()
+  spec saved = miss - min(min(if_left_out, if_reversed), if_speed_left_out)
   claim result.charges.wind == if 2 * saved >= miss { saved } else { 0 }
 
   // The slip that's named is the one that was charged for.
   claim match result.wind_use {
     :allowed_for => result.charges.wind == 0
-    :left_out => result.charges.wind > 0 and if_left_out <= if_reversed
-    :reversed => result.charges.wind > 0 and if_reversed < if_left_out
+    :left_out => result.charges.wind > 0 and if_left_out <= min(if_reversed, if_speed_left_out)
+    :reversed =>
+      result.charges.wind > 0 and if_reversed < if_left_out and if_reversed <= if_speed_left_out
+    :speed_left_out => result.charges.wind > 0 and if_speed_left_out < min(if_left_out, if_reversed)
   }
 
   // A student whose only slip was with the wind isn't told that anything else was wrong.
-  claim if if_left_out == 0 or if_reversed == 0 { result.charges.wind == miss }
+  claim if if_left_out == 0 or if_reversed == 0 or if_speed_left_out == 0 {
+    result.charges.wind == miss
+  }
 
   // Nobody is blamed for forgetting a wind that didn't move the bird.
   claim if leg.drift() == plane.nowhere { result.charges.wind == 0 }
@@ -104,11 +105,23 @@ fn run_with(leg: Leg, wind_use: WindUse) -> Miles {
     :allowed_for => result == leg.ground_run()
     :left_out => result == leg.air_run()
     :reversed => leads_to(result, leg.drift(), leg.air_run())
+    :speed_left_out => result == run_at_airspeed(leg)
   }
 
-  drift = leg.drift()
-  leg.air_run()
-    .plus(Miles { east: wind_use.drifts * drift.east, north: wind_use.drifts * drift.north })
+  match wind_use {
+    :allowed_for => leg.ground_run()
+    :left_out => leg.air_run()
+    :reversed => leg.air_run().minus(leg.drift())
+    :speed_left_out => run_at_airspeed(leg)
+  }
+}
+
+// The run of a student who lets the wind turn the bird, but not change its speed: minutes / 2 miles
+// along the true run. With no drift, or no true run to follow, there's no such slip to make.
+fn run_at_airspeed(leg: Leg) -> Miles {
+  run = leg.ground_run()
+  if leg.drift() == plane.nowhere { return run }
+  run.resized(half_miles: leg.minutes) else run
 }
 
 // Any error can be put down to direction and distance, so the wind is blamed only if a slip with it
@@ -117,8 +130,11 @@ fn guess_wind_use(leg: Leg, reckoned: Miles) -> WindUse {
   miss = reckoned.minus(leg.ground_run()).length()
   if_left_out = reckoned.minus(run_with(leg, :left_out)).length()
   if_reversed = reckoned.minus(run_with(leg, :reversed)).length()
-  if miss == 0 or 2 * min(if_left_out, if_reversed) > miss { return :allowed_for }
-  if if_left_out <= if_reversed { :left_out } else { :reversed }
+  if_speed_left_out = reckoned.minus(run_with(leg, :speed_left_out)).length()
+  least = min(min(if_left_out, if_reversed), if_speed_left_out)
+  if miss == 0 or 2 * least > miss { return :allowed_for }
+  if if_left_out == least { return :left_out }
+  if if_reversed == least { :reversed } else { :speed_left_out }
 }
 
 // Returns how many of `miles` are due to the two steps' lengths, and not to the angle between them.

@@ -69,11 +69,29 @@ test "a grade is the same wherever the leg was believed to begin" (
     == grade(leg, at(0, 0), at(east, north)).charges
 }
 
+// Lays off minutes / 2 miles along the true run.
+fn ruled_at_airspeed(leg: Leg) -> Miles {
+  run = leg.ground_run()
+  if run == at(0, 0) or leg.drift() == at(0, 0) { return run }
+  twice_length = 2.0 * F64(run.squared()).sqrt()
+  parts = [run.east, run.north].map(miles => {
+    (F64(miles * leg.minutes) / twice_length).round().to_int() else panic("a run is finite")
+  })
+
+  at(parts[0], parts[1])
+}
+
 // Measures the leg with a ruler. The margin beyond half a mile is only for the floats' rounding.
 fn is_shared_to_the_mile(leg: Leg, reckoned: Miles) -> Bool {
   found = grade(leg, at(0, 0), reckoned)
-  (air, drift, drifts) = (leg.air_run(), leg.drift(), found.wind_use.drifts)
-  (east, north) = (F64(air.east + drifts * drift.east), F64(air.north + drifts * drift.north))
+  intended = match found.wind_use {
+    :allowed_for => leg.air_run().plus(leg.drift())
+    :left_out => leg.air_run()
+    :reversed => leg.air_run().minus(leg.drift())
+    :speed_left_out => ruled_at_airspeed(leg)
+  }
+
+  (east, north) = (F64(intended.east), F64(intended.north))
   stretch = F64(reckoned.east).hypot(F64(reckoned.north)) - east.hypot(north)
   gap = (F64(reckoned.east) - east).hypot(F64(reckoned.north) - north)
   share = if gap == 0.0 { 0.0 } else { gap.round() * stretch * stretch / (gap * gap) }
@@ -132,4 +150,14 @@ test charged_on_ocean_12 {
   282, 501 => (0, 1, 0)   // It's 0.497.
   284, 502 => (0, 2, 0)   // It's 0.41.
   259, 501 => (23, 1, 0)  // The wind was left out.
+}
+
+test "on any leg, the true direction at 30 knots is charged to the wind alone" (leg: Leg) {
+  run = ruled_at_airspeed(leg)
+  expect grade(leg, at(0, 0), run).charges == Charges { wind: run.minus(leg.ground_run()).length() }
+}
+
+test "leaving the wind out of the speed loses a tie" {
+  leg = Leg { heading: 90, wind: Wind { from: 90, knots: 10 }, minutes: 120 }
+  expect grade(leg, at(0, 0), at(60, 0)).wind_use == :left_out
 }

@@ -50,6 +50,21 @@ pub fn Miles.is_within(self, radius: Int, center: Miles) -> Bool {
   @minus(center).squared() <= radius * radius
 }
 
+// Returns the step of `half_miles` / 2 miles in this one's direction, if it has one. Each part is
+// rounded to the nearest mile, and half a mile rounds away from zero.
+pub fn Miles.resized(self, half_miles: Int) -> Miles? {
+  if self == nowhere { return none }
+  Miles {
+    east: resized_part(@east, @squared(), half_miles),
+    north: resized_part(@north, @squared(), half_miles),
+  }
+}
+
+fn resized_part(miles: Int, step_squared: Int, half_miles: Int) -> Int {
+  halves = (half_miles * half_miles * miles * miles / step_squared).isqrt()
+  if miles < 0 { -((halves + 1) / 2) } else { (halves + 1) / 2 }
+}
+
 // Returns the direction of a step, to the nearest degree. A step of no length has none.
 pub fn Miles.bearing(self) -> Bearing? {
   if self == nowhere { return none }

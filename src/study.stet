@@ -91,6 +91,7 @@ fn diagnosis(entry: Entry, grade: Grade) -> Text {
   match grade.wind_use {
     :left_out => "You seem to have left out the wind. {reminder}"
     :reversed => "You seem to have reversed the wind. {reminder}"
+    :speed_left_out => "The wind changed your speed too."
     :allowed_for if grade.charges.total() == 0 => "Exactly right."
     :allowed_for => {
       reckoned = wording.bearing_and_range(entry.estimate.minus(entry.from))

@@ -94,7 +94,9 @@ test "on any leg, a miss of 1 nm is only within rounding, and no other miss is" 
   match max(slip.0.abs(), slip.1.abs()) {
     0 => expect said == "Exactly right."
     1 => expect said == "Within rounding."
-    else => expect said.starts_with("You seem to have") or said.starts_with("The bird made good")
+    else => expect said.starts_with("You seem to have")
+      or said.starts_with("The bird made good")
+      or said == "The wind changed your speed too."
   }
 }
 

@@ -1,11 +1,7 @@
 # Notes
 
 ## Open questions
-- What should the debrief make of a leg that's flown but not logged, when `d` is pressed while its
-  estimate is asked for? The ticket lists and totals the logged legs and keeps the time flown, and
-  then the two wouldn't add up, against rule 3. So for now that leg stays flown, and has a row for its
-  minutes, as described below. The gap "from where you reckoned" then includes its whole run. The
-  other way is to take the leg back, which would move the bird and turn back the title bar's clock.
+None.
 
 ## Rules that must always hold
 1. Where my bird really goes depends only on the winds I was told and the headings I typed. No
@@ -27,6 +23,7 @@
     changes a charge in miles.
 11. If I stop early, each leg that I've logged gets the same charges and verdict as if I had flown on.
 12. Once I've seen the debrief, that flight can't be resumed.
+13. A heading that I've flown gets the same verdict whether or not I log its leg.
 
 ## Other rules
 - The ocean is a flat grid. A leg's air run and its drift are each rounded to whole miles east and
@@ -109,8 +106,8 @@
 - Stopping drops whatever was typed but not entered, and takes no fix. The title bar keeps the time
   flown and the strength that was left.
 - A stopped flight's panel is "Ended early", and begins "Stopped 419 nm from the estuary,". Its second
-  line measures from the latest estimate, fix or restatement to where the bird stopped.
+  line measures from the latest estimate, fix or restatement to where the last logged leg really ended.
 - A stopped flight made no landfall, even if it stopped with land below and the last estimate to come.
 - A leg that was flown but not logged, or whose estimate was taken back, is on a stopped flight's true
-  track. Its row says "not logged", and its minutes are in the total. It has no charge or verdict,
-  isn't counted or listed in the steering, and can't be studied.
+  track. Its row says "not logged", and its minutes are in the total. It has no charge in miles, and
+  can't be studied. Its heading is graded like any other, and is listed at the foot of the steering.

@@ -50,8 +50,9 @@ landfall, and the flight can't be resumed. Whatever you had typed but not entere
 a sighting the fix isn't taken.
 
 If you stop between a heading and its estimate, the bird has already flown that leg. It's on the true
-track, and is listed as "not logged" so that the minutes add up, but it isn't graded. The distance
-"from where you reckoned" then includes its run.
+track, and is listed as "not logged" so that the minutes add up, but it has no charge in miles and
+can't be studied. Its heading is graded like any other, and the debrief says how far out you were when
+that leg began.
 
 ## Steering
 Each leg's target begins as the estuary. To steer for a fix, press `t` while a heading is asked for.

@@ -21,7 +21,12 @@ pub fn show(edit app: App, outcome: Outcome) {
     ui.column(width: :fixed(39), () => {
       ui.panel(outcome.ending.title, padding: (1, 0), () => summary(app, outcome))
       if app.is_reviewing_steering {
-        ui.panel("Steering on each leg", height: :fill, padding: (1, 0), () => headings(edit app))
+        ui.panel(
+          "Steering on each leg",
+          height: :fill,
+          padding: (1, 0),
+          () => headings(edit app, outcome.unlogged),
+        )
       } else {
         ui.panel(
           "Error on each leg, in nm",
@@ -60,7 +65,15 @@ fn summary(app: App, outcome: Outcome) {
   end = outcome.track.last() else panic("a track has its start")
   to_estuary = end.minus(flight.chart().estuary).length()
   ui.label("{outcome.ending.bird_state} {to_estuary} nm from the estuary,")
-  ui.label("{end.minus(flight.belief()).length()} nm from where you reckoned.")
+
+  // The student's reckoning goes only as far as their log.
+  gap = outcome.track[flight.log.size].minus(flight.belief()).length()
+  if outcome.unlogged is none {
+    ui.label("{gap} nm from where you reckoned.")
+  } else {
+    ui.label("and {gap} nm out when leg {flight.log.size + 1} began.")
+  }
+
   verdicts = flight.verdicts()
   good = verdicts.count(verdict => verdict is :good)
   ui.label("Steered well on {good} of {verdicts.size.with_noun("leg", "legs")}.")
@@ -186,15 +199,21 @@ fn commonest_fault(verdicts: [Verdict]) -> SteeringAdvice? {
   if wrong_side >= wide { :wrong_side } else { :wide }
 }
 
-fn headings(edit app: App) {
+fn headings(edit app: App, unlogged: Leg?) {
   ui.label("leg course best yours verdict", style: styles.faint)
   app.selected_leg = ui.list("legs", app.flight.log.size, app.selected_leg, index => {
-    (course, best, verdict) = match app.flight.steering(index) {
-      some(graded) => (degrees(graded.course), degrees(graded.best), graded.verdict.title)
-      none => ("   -", "   -", "-")
-    }
-
-    heading = degrees(app.flight.log[index].leg.heading)
-    ui.label("{right(index + 1, 3)}   {course} {best}  {heading} {verdict}")
+    ui.label(heading_row(app.flight, index, app.flight.log[index].leg))
   })
+
+  // It's outside the list, since it can't be studied.
+  if unlogged is some(leg) { ui.label(heading_row(app.flight, app.flight.log.size, leg)) }
+}
+
+fn heading_row(flight: Flight, index: Size, leg: Leg) -> Text {
+  (course, best, verdict) = match flight.steering(index) {
+    some(graded) => (degrees(graded.course), degrees(graded.best), graded.verdict.title)
+    none => ("   -", "   -", "-")
+  }
+
+  "{right(index + 1, 3)}   {course} {best}  {degrees(leg.heading)} {verdict}"
 }

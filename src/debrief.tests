@@ -438,27 +438,28 @@ test "after stopping, the same ocean can be flown from the start, or the next on
   expect next.contains("ocean 13") and next.contains("Leg 1")
 }
 
-test "a leg that's flown but not logged keeps its minutes, and isn't graded or studied" {
+test "a leg that's flown but not logged keeps its minutes and its verdict, and isn't studied" {
   // The second leg is flown wide, and its estimate is never given, or is taken back.
-  var player = stopped_on_ocean_12("115\r272 449\r" + "180\r" + each("", "1 2\ru"))
+  var player = stopped_on_ocean_12("115\r272 449\r" + "200\r" + each("", "1 2\ru"))
   screen = player.press("")
   expect screen.contains("flown 8h00, strength for 23h30")
   expect screen.contains("│   1  240    0 ") and screen.contains("│   2  240 not logged ")
   expect numbers_after(screen, "│ all ") == [480, 0, 0, 0, 0]
-  expect screen.contains("Stopped 367 nm") and screen.contains("164 nm from where you reckoned.")
-  expect screen.contains("Steered well on 1 of 1 leg.") and screen.contains("reckoning was exact.")
+  expect screen.contains("Stopped 408 nm") and screen.contains("and 0 nm out when leg 2 began.")
+  expect screen.contains("Steered well on 1 of 2 legs.") and screen.contains("reckoning was exact.")
 
   // The true track runs on past the estimate, so each has its mark, besides the legend's.
   expect screen.count("●") == 2 and screen.count("◆") == 2
 
-  expect steering_rows(player.press("s")) == ["1 111° 115° 115° good"]
+  expect steering_rows(player.press("s")) == ["1 111° 115° 115° good", "2 111° 096° 200° wide"]
+  expect player.press("").contains("Next time, start from the target's")
   expect player.press("\x1b[B\r\x1b[B").contains("Leg 1 of 1")
 }
 
 test "a flight that's stopped with land below isn't flawless" {
   var player = stopped_on_ocean_12(well_steered.trim_suffix("664 298\r"))
   screen = player.press("")
-  expect screen.contains("Ended early") and screen.contains("Steered well on 3 of 3 legs.")
+  expect screen.contains("Ended early") and screen.contains("Steered well on 4 of 4 legs.")
   expect screen.contains("Your reckoning was exact.") and not screen.contains("Flawless")
 }
 
@@ -509,9 +510,10 @@ test "on any flight, stopping grades the logged legs as flying on would, and los
       == numbers_after(finished, "│ {right(leg, 3)} ")
   }
 
-  expect steering_rows(player.press("s")) == steering_rows(flown_on.press("s"))[..legs]
-
+  // Every heading that was flown has the same verdict, logged or not.
   rows = legs + if is_unlogged { 1 } else { 0 }
+  expect steering_rows(player.press("s")) == steering_rows(flown_on.press("s"))[..rows]
+
   minutes =
     List.filled_by(rows, index => numbers_after(screen, "│ {right(index + 1, 3)} ")[0]).sum()
   expect minutes == before.minutes_flown() and numbers_after(screen, "│ all ")[0] == minutes
@@ -533,4 +535,10 @@ test charges_on_leg_2 {
   "384 403" => [29, 3, 0, 32]
   "400 400" => [0, 0, 16, 16]
   "391 436" => [48, 0, 0, 48]
+}
+
+test "the gap before an unlogged leg is from where it was believed to begin" {
+  (restatement, gap) = each(("", 24), ("b272 440\r", 9))
+  screen = on_ocean_12("115\r248 449\r200\r{restatement}qd")
+  expect screen.contains("and {gap} nm out when leg 2 began.")
 }

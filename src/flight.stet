@@ -206,12 +206,12 @@ pub fn Flight.steering(self, index: Size) -> Steering? {
   steering.grade(try @aims[index].course, leg.wind, leg.heading)
 }
 
-// The verdict on each logged leg whose steering is graded.
+// The verdict on each heading that's graded, whether or not its leg is logged.
 pub fn Flight.verdicts(self) -> List<Verdict> {
-  claim result == range_list(0, @log.size).filter_map(i => @steering(i)?.verdict)
+  claim result == range_list(0, @bird.legs.size).filter_map(i => @steering(i)?.verdict)
 
   var verdicts = List<Verdict>()
-  for index in 0..@log.size {
+  for index in 0..@aims.size {
     if @steering(index) is some(graded) { verdicts.push(graded.verdict) }
   }
 

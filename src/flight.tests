@@ -143,12 +143,12 @@ test "a stopped flight is over, and its log can't be changed" {
   expect flight.restarted() == Flight.new(strait())
 }
 
-test "stopping with land below is no landfall, and only the logged legs have verdicts" {
+test "stopping with land below is no landfall, and every heading has its verdict" {
   var flight = reckoned([at(0, 0), at(0, 0), at(0, 0)])
   flight.steer(0)
   expect flight.stage() is :reckoning(_, :land)
   flight.stop()
-  expect flight.stage() is :over(Outcome { ending: :stopped, .. }) and flight.verdicts().size == 3
+  expect flight.stage() is :over(Outcome { ending: :stopped, .. }) and flight.verdicts().size == 4
 }
 
 type Guess { east: i16, north: i16, takes_fix: Bool, restated: (i16, i16)? }

@@ -24,6 +24,7 @@ None.
 11. If I stop early, each leg that I've logged gets the same charges and verdict as if I had flown on.
 12. Once I've seen the debrief, that flight can't be resumed.
 13. A heading that I've flown gets the same verdict whether or not I log its leg.
+14. A flight with a wrong restatement is never praised for its reckoning.
 
 ## Other rules
 - The ocean is a flat grid. A leg's air run and its drift are each rounded to whole miles east and
@@ -75,6 +76,8 @@ None.
 - If a flight's worst leg misses by exactly 1 nm, the debrief says "Within rounding on every leg.",
   whatever the total, and still lists and totals the miles. If any leg misses by 2 nm or more, it
   gives advice on the cause with the largest total. A tie goes to wind, and then to direction.
+- A wrong restatement takes the place of any of those three kinds of praise. The study screen's remarks
+  are on one leg's work, so it can still say "Exactly right."
 - If the target is the estuary, and the reckoning is ashore and the bird isn't, the hint is "No land
   yet, whatever you reckon. Try the route's course, 111°.", with that ocean's course, wherever the
   bird really is. For an island it's "Steer for Gannet Isle, and allow for the wind.", even ashore.

@@ -39,6 +39,11 @@ the leg is graded from there, so the slip is charged only on the leg where you m
 the right position without `b`, the jump is charged as a second error. You can't restate the first
 leg, or one that begins at a fix that you took.
 
+A leg's last restatement is wrong if it's 2 nm or more from where the leg really began, and farther
+from there than the estimate before it, both to the nearest mile. It counts even if you stop before
+flying that leg, but not if `u` took it back. In place of any praise, the debrief names the one that's
+farthest out, or the earliest on a tie. Any advice follows that.
+
 If you're steering for the estuary, and reckon that you're ashore when the bird isn't, you're told to
 try the route's course, from the start to the estuary. That can miss the coast if the bird has
 strayed far, but a true bearing would give its track away.
@@ -82,7 +87,7 @@ If "no allowance" and "wrong side" both fit, the nearer wins, and a tie goes to 
 No verdict or best heading is shown in flight. The debrief counts the legs that you steered well, and
 `s` lists each leg's course, best heading, heading and verdict, with advice on your commonest fault.
 Study a leg there to see its crosswind, how far off you were, and where each heading leads.
-"Flawless" takes landfall, no miss, and a good verdict on every graded leg.
+"Flawless" takes landfall, no miss, no wrong restatement, and a good verdict on every graded leg.
 
 ## What's proved
 A proof covers every call that returns. That none panics is only tested.
@@ -123,6 +128,8 @@ it holds, are only tested.
 - A flight's total, and each cause's, is the sum of its legs', and its worst miss is its worst leg's.
 - The debrief chooses praise for no miss, "within rounding" for a worst miss of 1 nm, and otherwise
   advice on the cause with the largest total.
+- The wrong restatement that's farthest out is always found, and given one, the debrief chooses no
+  praise. That the screen passes it from the one step to the other is only tested.
 
 The causes are inferred from your estimate alone, so one slip can be taken for another. The two
 distances at the top of the debrief are only tested, and so is where the screens draw these numbers
@@ -138,8 +145,9 @@ and words.
   "wrong side" only if you turned away from the best heading's side of the course.
 - Choosing a target changes nothing but the target. The leg that's flown, its minutes and the log
   don't depend on it.
-- A flight is "Flawless" exactly when it has no miss, has landed and has only good verdicts. The
-  advice on steering is for the commonest other verdict, and there's none if all are good.
+- A flight is "Flawless" exactly when it has no miss, has landed and has only good verdicts,
+  unless a restatement was wrong.
+- The advice on steering is for the commonest other verdict, and there's none if all are good.
 
 The best heading itself is only tested, at every degree and speed of wind, and so is the help's table.
 So are the order of the targets, the crosswind that's shown, and that the course that's kept is the

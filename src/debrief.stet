@@ -7,6 +7,7 @@ import ./chart
 import ./flight { Flight, Outcome }
 import ./grading { Charges }
 import ./ocean
+import ./restatement { WrongRestatement }
 import ./steering { Verdict }
 import ./styles
 import ./wording { degrees, right }
@@ -80,7 +81,12 @@ fn summary(app: App, outcome: Outcome) {
   if not app.is_reviewing_steering {
     ui.label("")
     bars(flight.charges())
-    ui.text(advice(flight).text, style: styles.faint)
+    wrong = restatement.worst(flight.log, outcome.track)
+    if wrong is some(worst) {
+      ui.label("Leg {worst.leg} was restated {worst.miles} nm out.")
+    }
+
+    if shown_advice(flight, wrong) is some(shown) { ui.text(shown.text, style: styles.faint) }
   } else if commonest_fault(verdicts) is some(fault) {
     ui.label("")
     ui.text(fault.text, style: styles.faint)
@@ -113,6 +119,16 @@ table Advice      | text: Str {
   wind            | "Next time, add the drift. It points away from where the wind is from."
   direction       | "Next time, check the signs, and that sine is east, cosine north."
   distance        | "Next time, halve the minutes: at 30 knots, that's the air run in miles."
+}
+
+fn shown_advice(flight: Flight, wrong: WrongRestatement?) -> Advice? {
+  // A flight with a wrong restatement is never praised, and loses no advice on a miss.
+  claim if wrong is not none { result is none | some(:wind | :direction | :distance) }
+  claim if wrong is none or flight.worst_miss() >= 2 { result == some(advice(flight)) }
+
+  earned = advice(flight)
+  if wrong is not none and earned is :flawless | :exact | :within_rounding { return none }
+  earned
 }
 
 fn advice(flight: Flight) -> Advice {

@@ -542,3 +542,33 @@ test "the gap before an unlogged leg is from where it was believed to begin" {
   screen = on_ocean_12("115\r248 449\r200\r{restatement}qd")
   expect screen.contains("and {gap} nm out when leg 2 began.")
 }
+
+// Returns the words under the bars on ocean 12, on one line.
+fn closing_words(keys: Str) -> Text {
+  screen = on_ocean_12(keys)
+  (_, some(rest)) = screen.cut_text("Wrong distance") else panic("the bars aren't on the screen")
+  rows = rest.cut_text("╰").0.lines()[1..].filter_map(line => line.strip_prefix("│"))
+  rows.flat_map(row => row.cut_text("│").0.words().list()).join(" ")
+}
+
+test "a wrong restatement is named in place of praise, and costs nothing" {
+  ending = each("qd", "096\rqd", "096\r215 469\r119\r352 417\r119\r464 373\r")
+  keys = "115\r272 449\rb72 524\r{ending}"
+  expect closing_words(keys) == "Leg 2 was restated 214 nm out."
+  expect numbers_after(on_ocean_12(keys), "│ all ")[1..] == [0, 0, 0, 0]
+}
+
+test closing_words {
+  "115\r272 449\rb273 450\rqd"                         => "Your reckoning was exact."
+  "115\r273 449\rb274 449\rqd"                         => "Leg 2 was restated 2 nm out."
+  "115\r272 449\rb0 0\rb272 449\rqd"                   => "Your reckoning was exact."
+  "115\r272 449\rb0 0\ru272 449\rqd"                   => "Your reckoning was exact."
+  "115\r272 449\rb282 449\r096\r425 394\rb435 394\rqd" => "Leg 3 was restated 20 nm out."
+}
+
+test "a restatement is wrong only if it's worse than the estimate, and advice follows it" {
+  before = "111\r275 357\rb275 "
+  expect closing_words("{before}{each(450, 557)}\rqd") == Advice.direction.text
+  expect closing_words("{before}257\rqd")
+    == "Leg 2 was restated 200 nm out. {Advice.direction.text}"
+}

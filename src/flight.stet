@@ -172,6 +172,9 @@ pub fn Flight.charges(self) -> Charges {
 
   var sum = Charges {}
   for index in 0..@log.size {
+    invariant sum.wind == range_list(0, index).sum(i => @grade(i).charges.wind)
+    invariant sum.direction == range_list(0, index).sum(i => @grade(i).charges.direction)
+    invariant sum.distance == range_list(0, index).sum(i => @grade(i).charges.distance)
     invariant sum.wind + sum.direction + sum.distance
       == range_list(0, index).sum(i => @grade(i).error.length())
 

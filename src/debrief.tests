@@ -572,3 +572,12 @@ test "a restatement is wrong only if it's worse than the estimate, and advice fo
   expect closing_words("{before}257\rqd")
     == "Leg 2 was restated 200 nm out. {Advice.direction.text}"
 }
+
+test "working between the columns is within rounding, and the nearest column gets advice on that" {
+  expect closing_words("115\r271 450\rqd") == "Within rounding on every leg."
+
+  nearest = "115\r267 440\rqd"
+  expect numbers_after(on_ocean_12(nearest), "│   1 ") == [240, 0, 10, 0, 10]
+  expect closing_words(nearest)
+    == "Next time, check the signs and that sine is east, and work between the table's columns."
+}

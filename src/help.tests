@@ -71,3 +71,14 @@ test "a student who takes the nearest column is always good, whichever way a tie
     }
   }
 }
+
+test "the page on reckoning fits, and says to work between the columns and how to round" {
+  screen = on_ocean_12("115\r?")
+  expect screen.contains("Type a heading") and screen.contains("Earlier charges stand.")
+  expect screen.contains("Work between the columns") and screen.contains("use 57 east, 82 north")
+  expect screen.contains("Round the air run and the drift to")
+  expect screen.contains("whole miles separately, and then add both")
+
+  // The page leaves room for the title bar and its own keys.
+  expect screen.lines()[0].contains("ocean 12") and screen.lines()[23].contains("escape close")
+}

@@ -1,3 +1,6 @@
+import ./bird { Leg }
+import ./grading
+import ./plane { Miles }
 import ./player { Player, keys_to_landfall, keys_to_sighting, screen_after }
 
 const left = "\x1b[D"
@@ -81,4 +84,50 @@ test "the page on reckoning fits, and says to work between the columns and how t
 
   // The page leaves room for the title bar and its own keys.
   expect screen.lines()[0].contains("ocean 12") and screen.lines()[23].contains("escape close")
+}
+
+// Returns the reckoning table's miles east or north as a student reads them, from 000 on round.
+fn shown_parts(screen: Str, name: Str) -> List<Int> {
+  rows = screen.split_text("│").filter(row => row.words().first() == name)
+  rows.flat_map(row => row.words().filter_map(word => word.to_int()))
+}
+
+test "a student who works between the columns is within a mile in 100, on every bearing" {
+  screen = on_ocean_12("115\r?")
+  expect screen.contains("between the columns")
+
+  (name, turn) = each(("east", 0), ("north", 90))
+  parts = shown_parts(screen, name)
+  expect parts.size == 24
+  for bearing in 0..360 {
+    (before, after) = (parts[bearing / 15], parts[(bearing / 15 + 1) % 24])
+    between = F64(before) + F64((after - before) * (bearing % 15)) / 15.0
+    expect between.is_near(100.0 * F64(bearing + turn).to_radians().sin(), 1.0)
+  }
+}
+
+// A calculator shows ten places, so sin 30° is exactly a half.
+fn whole_miles(miles: F64) -> Int {
+  ((miles * 1e10).round() / 1e10).round().to_int() else panic("a run is finite")
+}
+
+fn calculated_step(bearing: Int, knots: Int, minutes: Int) -> Miles {
+  (miles, angle) = (F64(knots * minutes) / 60.0, F64(bearing).to_radians())
+  Miles { east: whole_miles(miles * angle.sin()), north: whole_miles(miles * angle.cos()) }
+}
+
+test "a student with a calculator who rounds as the page says loses no mile, in any ocean's wind" {
+  expect on_ocean_12("115\r?").contains("whole miles separately")
+
+  // The two steps are rounded separately, so one bearing can serve for both.
+  for minutes in 10..=240 by 10 {
+    for knots in 6..=18 by 2 {
+      for bearing in 0..360 {
+        leg = Leg { heading: bearing, wind: Wind { from: bearing, knots }, minutes }
+        drift = calculated_step(bearing + 180, knots, minutes)
+        estimate = calculated_step(bearing, 30, minutes).plus(drift)
+        expect grading.grade(leg, plane.nowhere, estimate).charges.total() == 0
+      }
+    }
+  }
 }

@@ -28,7 +28,7 @@ None.
 
 ## Other rules
 - The ocean is a flat grid. A leg's air run and its drift are each rounded to whole miles east and
-  north, so a calculator's answer can be a mile out.
+  north, so a calculator's answer can be a mile out if it's rounded only at the end.
 - The ocean sets each leg's minutes. The bird looks around every 10 minutes, and a leg ends early at
   land, or when an island comes within 15 miles.
 - Leg minutes are minutes of time. A leg that a sighting cuts short hands the rest to the next leg.

@@ -28,7 +28,9 @@ can type a position as `283, 501` or `283 501`. But `283,501` is refused, since 
 decimal one.
 
 The bird flies at 30 knots, and a wind is named for where it blows from. So 120 minutes on heading
-060° is 52 miles east and 30 north, and a wind from 000° at 10 knots adds 20 miles south.
+060° is 52 miles east and 30 north, and a wind from 000° at 10 knots adds 20 miles south. Round
+the air run and the drift to whole miles separately, and then add them. The help has a table of miles
+east and north for every 15°. For any other bearing, work between its columns.
 
 Three slips count as forgotten wind: leaving it out, reversing it, and forgetting that it changes your
 speed, so that you reckon minutes ÷ 2 miles in the direction of the true run. A slip of distance can
@@ -209,6 +211,8 @@ Besides what's named above:
 - Which way an exact half mile rounds, the bearings that are shown, and the lengths of a studied
   leg's air run and drift.
 - That exact work gets no advice in the debrief, which is tried on a hundred oceans.
+- That rounding as the help says loses no mile with a calculator, and that working between its
+  columns is right to a mile in 100. Both are tried at every bearing.
 - The study screen's remarks, such as "Within rounding." for a miss of 1 nm.
 - That the start and the islands are at sea.
 - The other keys, and all that's drawn.

@@ -117,7 +117,7 @@ table Advice      | text: Str {
   exact           | "Your reckoning was exact."
   within_rounding | "Within rounding on every leg."
   wind            | "Next time, add the drift. It points away from where the wind is from."
-  direction       | "Next time, check the signs, and that sine is east, cosine north."
+  direction       | "Next time, check the signs and that sine is east, and work between the table's columns."
   distance        | "Next time, halve the minutes: at 30 knots, that's the air run in miles."
 }
 

@@ -11,10 +11,10 @@ import ./wording { right }
 const reckoning_method = """
   Type a heading, then where you reckon the leg ends. Positions are in
   nautical miles (nm) east and north. The true track shows at the end.
-
   1. Air run: minutes ÷ 2 miles, along your heading.
   2. Drift: knots × hours, AWAY from where the wind is from.
-  3. Split each into east and north, and add both to the leg's start.
+  3. Split each into east and north. Round the air run and the drift to
+     whole miles separately, and then add both to the leg's start.
   """
 
 const reckoning_example = """
@@ -28,16 +28,17 @@ const mending = """
   It's free, and the leg is graded from there. Earlier charges stand.
   """
 
+// At 80 by 24 this page has no row to spare.
 pub fn reckoning_page() {
   ui.text(reckoning_method)
-  ui.label("")
-  ui.label("Of every 100 nm on a bearing:", style: styles.strong)
+  ui.label("Of every 100 nm on a bearing. Work between the columns:", style: styles.strong)
   for first in 0..360 by 180 {
     table_row("Bearing", first, styles.believed, bearing => bearing.zero_pad(3))
     table_row("  east", first, styles.plain, bearing => "{plane.step(bearing, 100).east}")
     table_row("  north", first, styles.plain, bearing => "{plane.step(bearing, 100).north}")
   }
 
+  ui.label("035° is a third of the way from 030 to 045, so use 57 east, 82 north.")
   ui.label("")
   ui.text(reckoning_example)
   ui.text(mending, style: styles.believed)

@@ -41,9 +41,10 @@ test "the help fits on the screen, and leaves what was typed alone" {
   expect screen_after("12?3" + each("\r", "?", "q", "\x1b")) == screen_after("12")
 }
 
-test "the help's example is right" {
+test "the help's examples are right" {
   leg = Leg { heading: 60, wind: Wind { from: 0, knots: 10 }, minutes: 120 }
   expect leg.air_run() == at(52, 30) and leg.drift() == at(0, -20)
+  expect plane.step(35, 100) == at(57, 82)
 }
 
 // Whole numbers are among the keys, so that a short run of them can reach the debrief.

@@ -400,3 +400,12 @@ test "the line of keys offers t only with a heading, and still fits" {
     == "enter fly  t target  u retype estimate  b restate leg start  ? help  q quit"
   expect not screen_after("0\r100\r160\r" + each("0\r", "b")).contains("t target")
 }
+
+const page_up = "\x1b[5~"
+
+test "after Page Up, the log shows a new leg" {
+  var player = Player.new(ocean.invent(12))
+  expect not player.press("020\r300, 500\r".repeat(7)).contains("│   1  020 ")
+  expect player.press(page_up).contains("│   1  020 ")
+  expect player.press("020\r301, 501\r").contains("│   8  020 ")
+}

@@ -409,3 +409,56 @@ test "after Page Up, the log shows a new leg" {
   expect player.press(page_up).contains("│   1  020 ")
   expect player.press("020\r301, 501\r").contains("│   8  020 ")
 }
+
+const page_down = "\x1b[6~"
+
+// Returns the rows of the log's panel that are in view, without its heading or its scroll bar.
+fn log_rows(screen: Str) -> List<Text> {
+  (_, some(rest)) = screen.cut_text("east north") else panic("the log isn't on the screen")
+  rows = rest.cut_text("\n╰").0.lines()[1..].map(line => line.trim_prefix("│").cut_text("│").0)
+  rows.map(row => copy row.replace("┃", "").trim()).filter(row => not row.is_empty())
+}
+
+// Each step is at most one change to the log, wherever the flight has got to.
+const log_steps = [
+  page_up,
+  page_up,
+  page_down,
+  "0\r",
+  "1 2\r",
+  "\r",
+  "k",
+  "u",
+  "b3 4\r",
+  "b\x1b",
+  "t",
+  "??",
+]
+
+type LogSteps = List<u8> where it.size <= 12
+
+// Heading north in short legs, the bird sights the island on its ninth, and can take a fix.
+fn slow_strait() -> ocean.Ocean {
+  var sea = samples.strait()
+  sea.chart.islands[0].position = samples.at(100, 205)
+  sea.weather = List.filled(40, Spell { wind: samples.calm, minutes: 20 })
+  sea
+}
+
+test "the log shows its end whenever it gains or loses a line, and only then" (steps: LogSteps) {
+  // The tall screen has room for the whole log.
+  var short = Player.new(slow_strait()), tall = Player.new(slow_strait(), (80, 48))
+  opening = "0\r1 2\r".repeat(each(8, 9))
+  var shown = log_rows(short.press(opening + page_up)), whole = log_rows(tall.press(opening))
+  for step in steps {
+    keys = log_steps[step % log_steps.size]
+    (now_shown, now_whole) = (log_rows(short.press(keys)), log_rows(tall.press(keys)))
+    if now_whole.size != whole.size {
+      expect now_shown == now_whole.last_items(shown.size)
+    } else if now_whole == whole and keys != page_up and keys != page_down {
+      expect now_shown == shown
+    }
+
+    (shown, whole) = (now_shown, now_whole)
+  }
+}

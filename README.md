@@ -19,6 +19,7 @@ It needs a terminal of 80 by 24 or more, with a font that has braille dots.
 | Reckoning | Miles east, Enter, miles north, Enter. Tab switches between them |
 | Steering or reckoning | `b` lets you restate where the leg begins. Type it as an estimate, or leave with Escape |
 | At an island | Enter takes the fix, and `k` keeps your own reckoning |
+| During the flight | Page Up and Page Down scroll the log. It shows its end again whenever it gains or loses a line |
 | Once the log has a leg | `q` and then `d` ends the flight early, and opens its debrief |
 | After the flight | Up and Down choose a leg, and Enter studies it. `s` switches between the reckoning and the steering. `r` flies again, and `n` starts the next ocean |
 | At any time | `?` opens the help, where Left and Right turn between reckoning and steering. `q` quits |

@@ -203,6 +203,12 @@ fn log(flight: Flight) {
       ui.label("     restated       {columns(position)}", style: styles.believed)
     }
   })
+
+  // The list stops following its end once the student has scrolled up.
+  lines = flight.log.size
+    + flight.log.count(entry => entry.fix is not none)
+    + flight.log.count(entry => entry.restated is not none)
+  if ui.has_changed("log lines", "{lines}") { ui.scroll_to("log", flight.log.size) }
 }
 
 fn columns(position: Miles) -> Text { right(position.east, 6) + right(position.north, 6) }

@@ -38,3 +38,12 @@ test "the believed track breaks at a restatement, and goes on from it" {
   inked = rows.filter(row => row.char_list().any(cell => 0x2800 < Int(cell) <= 0x28ff))
   expect inked.size == 2 and inked[0].contains("◆") and inked[1].contains("S")
 }
+
+test "the grid's label that a wild estimate's mark would cut is left out" {
+  var player = Player.new(ocean.invent(12))
+  rows = player.press("111\r-9999, -9999\r").lines()[2..22].map(line => line.split_text("│").list())
+  cells = rows.map(row => copy row[row.size - 2]).join("\n")
+  expect cells.contains("◆")
+  expect cells.words().filter(word => word.contains("0"))
+    == ["0N", "-5000N+", "-10000E", "-5000E", "0E"]
+}

@@ -42,3 +42,45 @@ test "every position that's asked for is in the frame" (first: (i16, i16), secon
     expect 0 <= column < 39 and 0 <= row < 19
   }
 }
+
+// Returns each label or piece of one on a row, with the column where it begins.
+fn labels_on(row: Str) -> List<(Int, Text)> {
+  var labels = List<(Int, Text)>(), is_open = false
+  for column, cell in row.char_list() {
+    if cell is '-' | '0'..='9' | 'N' | 'E' {
+      if not is_open { labels.push((column, "")) }
+      labels[labels.size - 1].1.push_char(cell)
+    }
+
+    is_open = cell is '-' | '0'..='9'
+  }
+
+  labels
+}
+
+test "whatever is drawn on a plot, each grid label is whole and in its place" (
+  corner: (i16, i16),
+  extent: (i16, i16),
+  size: (u8, u8),
+  cells: [(u8, u8); 3],
+) {
+  // Long numbers on a fine grid crowd each other.
+  shrink = each(1, 100)
+  (columns, rows) = (1 + size.0 % 60, 1 + size.1 % 24)
+  first = at(corner.0, corner.1)
+  var plot = Plot.new(columns, rows, [first, first.plus(at(extent.0 / shrink, extent.1 / shrink))])
+  places = cells.map(cell => plot.position_at(cell.0 % columns, cell.1 % rows))
+  plot.grid()
+  plot.line(places[0], places[1], :dotted, styles.plain)
+  plot.mark(places[2], '◆', styles.plain)
+  plot.name(places[2], "here", styles.plain)
+  for row, line in plot.frame.text().lines() {
+    for (column, label) in labels_on(line) {
+      expect label.ends_with("N") or label.ends_with("E")
+      miles = label[..label.size - 1].to_int() else panic("{label} has no number")
+      (east_column, north_row) = plot.cell_at(at(miles, miles))
+      expect (column, row)
+        == if label.ends_with("N") { (0, north_row) } else { (east_column - 1, rows - 1) }
+    }
+  }
+}

@@ -98,6 +98,8 @@ None.
   selected leg. Each debrief opens on the reckoning.
 - Unless every graded leg is good, the steering view gives advice on the commonest other verdict. A
   tie goes to "no allowance", and then to "wrong side".
+- A grid label is shown whole or not at all. It gives way to a track, a mark, a name and the space
+  beside that, another label, and the chart's edge.
 - The picture of a leg's steering shows directions, and has no scale.
 - The help opens at its steering page while a heading is asked for or steering is reviewed, and
   otherwise at reckoning, as it does in a restatement. Left and Right each turn to the other page.

@@ -24,7 +24,7 @@ pub fn in_flight(sea: Chart, log: [Entry], belief: Miles, draft: Miles?) {
     plot.mark(belief, '◆', styles.believed)
     if draft is some(position) { plot.mark(position, '?', styles.strong) }
     name_landmarks(edit plot, sea)
-    frame = plot.frame
+    frame = plot.finished()
   })
 }
 
@@ -41,7 +41,7 @@ pub fn both_tracks(sea: Chart, log: [Entry], track: [Miles]) {
     if log.last() is some(entry) { plot.mark(entry.belief(), '◆', styles.believed) }
     plot.mark(track[track.size - 1], '●', styles.truth)
     name_landmarks(edit plot, sea)
-    frame = plot.frame
+    frame = plot.finished()
   })
 
   legend([("⠒⠒⠒● true", styles.truth), ("⠂⠂⠂◆ believed", styles.believed)])
@@ -61,7 +61,7 @@ pub fn wind_triangle(entry: Entry, answer: Miles) {
     plot.mark(in_still_air, '○', styles.plain)
     plot.mark(entry.estimate, '◆', styles.believed)
     plot.mark(answer, '●', styles.truth)
-    frame = plot.frame
+    frame = plot.finished()
   })
 
   legend([("○ still air", styles.plain), ("● answer", styles.truth), ("◆ yours", styles.believed)])
@@ -94,7 +94,7 @@ pub fn headings(leg: Leg, graded: Steering?) {
     plot.mark(nowhere, 'S', styles.strong)
     for (run, _, style) in runs { plot.mark(run.air_run(), '○', style) }
     for (run, symbol, style) in runs { plot.mark(run.ground_run(), symbol, style) }
-    frame = plot.frame
+    frame = plot.finished()
   })
 
   legend([("○ still air", styles.plain), ("⠒⠒⠒ drift", styles.wind)])

@@ -20,13 +20,15 @@ const grid_spacings = [10, 20, 50, 100, 200, 500, 1000, 2000, 5000]
 const min_grid_dots = 13.0
 
 pub type Plot {
-  pub readonly frame: Frame,
+  frame: Frame,
   // The position of the top left dot.
   west: F64,
   top: F64,
   miles_per_dot: F64,
   inks: Map<(Int, Int), Ink> = Map(),
   marked: Set<(Int, Int)> = Set(),
+  // The grid's labels, by their first cell. They're written last, so that nothing can cut one.
+  labels: Map<(Int, Int), Text> = Map(),
 }
 
 // Returns a blank plot, at the largest scale that shows all of `positions`.
@@ -92,8 +94,8 @@ pub fn Plot.grid(edit self) {
     for east in low.east.round_up(spacing)..=high.east by spacing {
       (column, row) = @cell_at(Miles { east, north })
       @frame.put(column, row, "+", styles.faint)
-      @frame.put(0, row, "{north}N", styles.faint)
-      @frame.put(column - 1, bottom, "{east}E", styles.faint)
+      @labels[(0, row)] = "{north}N"
+      @labels[(column - 1, bottom)] = "{east}E"
     }
   }
 }
@@ -137,13 +139,28 @@ pub fn Plot.name(edit self, position: Miles, text: Str, style: Style) {
   width = text.char_count()
   centered = column - width / 2
   places = [(column + 2, row), (column - 1 - width, row), (centered, row - 1), (centered, row + 1)]
-  (left, line) = places.first_where(((x, y)) => @is_clear(x, y, width)) else return
+
+  // The left edge and the bottom row are for the grid's labels.
+  (left, line) = places.first_where(
+    ((x, y)) => x >= 5 and y < @frame.rows - 1 and @is_clear(x, y, width)
+  ) else return
   @frame.put(left, line, text, style)
   for x in left - 1..=left + width { @marked.add((x, line)) }
 }
 
+// Returns the picture, with each of the grid's labels that has room to be shown whole.
+pub fn Plot.finished(take self) -> Frame {
+  for (left, row), label in copy @labels {
+    if not @is_clear(left, row, label.size) { continue }
+    @frame.put(left, row, label, styles.faint)
+    for x in left..left + label.size { @marked.add((x, row)) }
+  }
+
+  @frame
+}
+
 fn Plot.is_clear(self, left: Int, row: Int, width: Int) -> Bool {
-  is_in_frame = 5 <= left and left + width <= @frame.columns and 0 <= row < @frame.rows - 1
+  is_in_frame = 0 <= left and left + width <= @frame.columns and 0 <= row < @frame.rows
   is_in_frame
     and width.all_below(x => not @inks.has((left + x, row)) and not @marked.has((left + x, row)))
 }

@@ -3,7 +3,9 @@ import ./samples { at }
 // A plot of the square from (0, 0) to (100, 100).
 fn square() -> Plot { Plot.new(24, 9, [at(0, 0), at(100, 100)]) }
 
-fn rows_of(plot: Plot) -> List<Text> { plot.frame.text().lines().map(line => copy line.trim()) }
+fn rows_of(plot: Plot) -> List<Text> {
+  plot.finished().text().lines().map(line => copy line.trim())
+}
 
 test "north is up and east is to the right, at one scale" {
   (x, y) = square().dot_at(at(0, 0))
@@ -21,7 +23,7 @@ test "the grid's numbers line up with its crosses" {
   var plot = square()
   plot.grid()
   plot.mark(at(100, 100), 'X', styles.plain)
-  lines = plot.frame.text().lines()
+  lines = plot.finished().text().lines()
   row = lines.first_where(line => line.contains("X")) else panic("there's no mark")
   expect row.starts_with("100N") and row.find('X') == lines[8].find_bytes("00E")
 }
@@ -31,7 +33,7 @@ test "a name moves aside for a line" {
   plot.line(at(50, 50), at(100, 50), :solid, styles.plain)
   plot.mark(at(50, 50), 'X', styles.plain)
   plot.name(at(50, 50), "here", styles.plain)
-  expect plot.frame.text().contains("here X")
+  expect plot.finished().text().contains("here X")
 }
 
 test "every position that's asked for is in the frame" (first: (i16, i16), second: (i16, i16)) {
@@ -74,7 +76,7 @@ test "whatever is drawn on a plot, each grid label is whole and in its place" (
   plot.line(places[0], places[1], :dotted, styles.plain)
   plot.mark(places[2], '◆', styles.plain)
   plot.name(places[2], "here", styles.plain)
-  for row, line in plot.frame.text().lines() {
+  for row, line in plot.finished().text().lines() {
     for (column, label) in labels_on(line) {
       expect label.ends_with("N") or label.ends_with("E")
       miles = label[..label.size - 1].to_int() else panic("{label} has no number")

@@ -558,6 +558,11 @@ test "a wrong restatement is named in place of praise, and costs nothing" {
   expect numbers_after(on_ocean_12(keys), "│ all ")[1..] == [0, 0, 0, 0]
 }
 
+test "a flight that's restated wrongly and steered well still makes landfall" {
+  screen = on_ocean_12("115\r272 449\rb72 524\r096\r215 469\r119\r352 417\r119\r464 373\r")
+  expect screen.contains("Landfall") and screen.contains("214 nm from where you reckoned.")
+}
+
 test closing_words {
   "115\r272 449\rb273 450\rqd"                         => "Your reckoning was exact."
   "115\r273 449\rb274 449\rqd"                         => "Leg 2 was restated 2 nm out."
@@ -571,6 +576,44 @@ test "a restatement is wrong only if it's worse than the estimate, and advice fo
   expect closing_words("{before}{each(450, 557)}\rqd") == Advice.direction.text
   expect closing_words("{before}257\rqd")
     == "Leg 2 was restated 200 nm out. {Advice.direction.text}"
+  expect numbers_after(on_ocean_12("{before}{each(450, 257)}\rqd"), "│   1 ")
+    == [240, 0, 70, 30, 100]
+}
+
+// Every leg is reckoned exactly, so only a restatement can put the student out. Small slips often
+// tie, or fall on either side of 2 nm.
+test "on any flight, the debrief names the worst wrong restatement, or else gives praise" (
+  number: u32,
+  heading: plane.Bearing,
+  slips: [(Slip, Slip)?; 4],
+  is_last_unlogged: Bool,
+) {
+  sea = ocean.invent(number)
+  var player = Player.new(sea), truth = sea.chart.start, farthest = 1.0, named: Text? = none
+  edit flight = player.app.flight
+  for index, slip in slips {
+    flight.steer(heading)
+    :reckoning(leg, _) = flight.stage() else panic("an estimate follows a heading")
+    if index == 3 and is_last_unlogged { break }
+    truth = truth.plus(leg.ground_run())
+    flight.log_estimate(flight.belief().plus(leg.ground_run()))
+    flight.ignore_sighting()
+    if flight.stage() is :over(_) { break }
+    (east, north) = slip else continue
+    gap = flight.belief().minus(truth)
+    miles = F64(east).hypot(F64(north)).round()
+    if miles > max(farthest, F64(gap.east).hypot(F64(gap.north)).round()) {
+      (farthest, named) = (miles, "Leg {index + 2} was restated {miles} nm out.")
+    }
+
+    flight.restate(truth.plus(at(east, north)))
+  }
+
+  if flight.can_stop() { flight.stop() }
+  screen = player.press("")
+  is_praised = screen.contains("Flawless") or screen.contains("Your reckoning was exact.")
+  expect is_praised == (named is none) and screen.contains("was restated") == not is_praised
+  if named is some(words) { expect screen.contains(words) }
 }
 
 test "working between the columns is within rounding, and the nearest column gets advice on that" {

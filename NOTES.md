@@ -48,6 +48,7 @@ None.
   wherever the leg's beginning is shown or used.
 - The estimate before a restatement stays in the log as typed, with one line marked "restated" under
   it. The believed track breaks there, as it does at a fix.
+- Restating a leg again replaces that line, so a log that's scrolled up stays where it is.
 - `u` takes back the last estimate and the restatement under it. One further up the log stays.
 - An estimate is whole miles, from -9999 to 9999 each way. A number may have a sign, zeros in front
   and spaces around it.

@@ -143,7 +143,8 @@ and words.
   from where you then believed the leg began, or the route's if you were steering for the estuary
   from ashore. The next leg's target is the estuary.
 - A leg's grade follows from its course, wind and heading alone, and nothing changes those once it's
-  flown. A leg with no course has no verdict, and isn't counted.
+  flown. So its verdict is the same, and is counted, whether or not you log the leg. A leg with no
+  course has no verdict, and isn't counted.
 - Given the best heading, how far off you were and the verdict are as described above. You're told
   "wrong side" only if you turned away from the best heading's side of the course.
 - Choosing a target changes nothing but the target. The leg that's flown, its minutes and the log
@@ -216,11 +217,13 @@ Besides what's named above:
   columns is right to a mile in 100. Both are tried at every bearing.
 - The study screen's remarks, such as "Within rounding." for a miss of 1 nm.
 - That the start and the islands are at sea.
+- That the log shows its end when it gains or loses a line, and that no grid label is cut.
 - The other keys, and all that's drawn.
 
 ## The code
 In src/, `bird` flies the true track, `grading` grades a leg's estimate, `target` gives its course,
-`steering` grades its heading, and `flight` keeps the student's log beside them. `ocean` invents the
-chart and the weather, `pilot` checks that they can be crossed, and `plane` is the geometry. `form`
-holds what's typed, and `app` hands it to the flight. `view` chooses among the screens, which are
-`cockpit`, `debrief`, `study` and `help`. NOTES.md has the finer rules.
+`steering` grades its heading, and `flight` keeps the student's log beside them. `restatement` finds
+where it was restated wrongly. `ocean` invents the chart and the weather, `pilot` checks that they can be
+crossed, and `plane` is the geometry. `form` holds what's typed, and `app` hands it to the flight.
+`view` chooses among the screens, which are `cockpit`, `debrief`, `study` and `help`. NOTES.md has the
+finer rules.

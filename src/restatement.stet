@@ -39,6 +39,8 @@ pub fn worst(log: [Entry], track: [Miles]) -> WrongRestatement? {
   for index in 0..log.size {
     invariant farthest >= 0
       and every i in 0..index { wrong_miles(log[i], track[i + 1]) <= farthest }
+
+    // `found` is the earliest entry that's that far out.
     invariant if farthest > 0 {
       0 <= found < index
         and farthest == wrong_miles(log[found], track[found + 1])

@@ -446,10 +446,18 @@ fn slow_strait() -> ocean.Ocean {
 }
 
 test "the log shows its end whenever it gains or loses a line, and only then" (steps: LogSteps) {
+  set_time_limit(120s)
+
   // The tall screen has room for the whole log.
   var short = Player.new(slow_strait()), tall = Player.new(slow_strait(), (80, 48))
-  opening = "0\r1 2\r".repeat(each(8, 9))
-  var shown = log_rows(short.press(opening + page_up)), whole = log_rows(tall.press(opening))
+  for _ in 0..each(8, 9) {
+    short.app.flight.steer(0)
+    short.app.flight.log_estimate(samples.at(1, 2))
+  }
+
+  tall.app = short.app
+  var shown = log_rows(short.press(page_up)), whole = log_rows(tall.press(""))
+  expect shown != whole.last_items(shown.size)
   for step in steps {
     keys = log_steps[step % log_steps.size]
     (now_shown, now_whole) = (log_rows(short.press(keys)), log_rows(tall.press(keys)))

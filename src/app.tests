@@ -1,17 +1,11 @@
 import ./grading { Charges }
+import ./keyboard { down, escape }
 import ./plane { Miles }
 import ./samples
 import ./player { Player, screen_after }
 
-const escape = "\x1b"
-const down = "\x1b[B"
-
 // The first leg truly ends at (275, 457), so this student is 10 miles out.
-fn slipped_on_ocean_12() -> Player {
-  var player = Player.new(ocean.invent(12))
-  _ = player.press("111\r265, 457\r")
-  player
-}
+fn slipped_on_ocean_12() -> Player { Player.on_ocean_12("111\r265, 457\r") }
 
 fn Player.charges(self, leg: Size) -> Charges { @app.flight.grade(leg - 1).charges }
 
@@ -91,8 +85,7 @@ test "b and u are ordinary characters in a restatement, and the help leaves it o
 }
 
 test "a restatement shows at the foot of a log that has filled its panel" {
-  var player = Player.new(ocean.invent(12))
-  _ = player.press("030\r700\r280\r".repeat(7))
+  var player = Player.on_ocean_12("030\r700\r280\r".repeat(7))
   expect player.press("b1, 2\r").lines()[21].contains("restated            1     2")
 }
 

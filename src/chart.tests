@@ -40,7 +40,7 @@ test "the believed track breaks at a restatement, and goes on from it" {
 }
 
 test "the grid's label that a wild estimate's mark would cut is left out" {
-  var player = Player.new(ocean.invent(12))
+  var player = Player.on_ocean_12()
   rows = player.press("111\r-9999, -9999\r").lines()[2..22].map(line => line.split_text("│").list())
   cells = rows.map(row => copy row[row.size - 2]).join("\n")
   expect cells.contains("◆")

@@ -1,3 +1,4 @@
+import ./keyboard { escape, page_down, page_up }
 import ./player { Player, keys_to_landfall, keys_to_sighting, screen_after }
 import ./plane
 import ./samples
@@ -56,7 +57,7 @@ test "a student who reckons that they're ashore is told to press on" {
 }
 
 test "a heading with a decimal point isn't flown until it's mended" {
-  var player = Player.new(ocean.invent(12))
+  var player = Player.on_ocean_12()
   screen = player.press("22.5\r")
   expect screen.contains("Heading      22.5_") and screen.contains("Type a whole number.")
   expect screen.contains("flown 0h00")
@@ -64,7 +65,7 @@ test "a heading with a decimal point isn't flown until it's mended" {
 }
 
 test "an estimate with a decimal point isn't logged" {
-  var player = Player.new(ocean.invent(12))
+  var player = Player.on_ocean_12()
   screen = player.press("111\r275.4\t457\r")
   expect screen.contains("Type a whole number.") and player.app.flight.log.is_empty()
   expect screen.contains("East         275.4 ") and screen.contains("North        457_")
@@ -303,7 +304,7 @@ test "both of a terminal's codes for Backspace do the same, at every point of a 
 
 test "a decimal comma in East isn't logged as another position" {
   keys = each("275,4", "275,457")
-  var player = Player.new(ocean.invent(12))
+  var player = Player.on_ocean_12()
   screen = player.press("111\r{keys}\r")
   expect screen.contains("Type a whole number.") and screen.contains("East         {keys}_")
   expect player.press("300\r").contains("flown 4h00") and player.app.flight.log.is_empty()
@@ -317,7 +318,7 @@ test "a comma in the other field stops Enter too, and a space drops only one" {
 }
 
 test "a space leads on to North, with or without a comma before it" {
-  var player = Player.new(ocean.invent(12))
+  var player = Player.on_ocean_12()
   screen = player.press("111\r" + each("275, 457", "275 457") + "\r")
   expect screen.contains("1  111 270/06  240   275   457") and screen.contains("Leg 2")
 }
@@ -328,7 +329,7 @@ fn hint(screen: Str) -> Text {
 }
 
 test "a student who has flown past the end of the coast isn't told where it lies" {
-  var player = Player.new(ocean.invent(12))
+  var player = Player.on_ocean_12()
   hints = List.filled_by(7, _ => hint(player.press("030\r700\r280\r")))
   expect player.press("").contains("Leg 8")
   expect hints[each(0, 6)] == "No land yet, whatever you reckon. Try the route's course, 111°."
@@ -355,7 +356,7 @@ test "wherever the bird is, a reckoning that's ashore gets only the route's cour
 }
 
 test "t steps through the targets, and keeps what was typed" {
-  var player = Player.new(ocean.invent(12))
+  var player = Player.on_ocean_12()
   first = player.press("8")
   noddy = player.press("t")
   expect noddy.contains("Noddy Atoll  295 E  517 N") and noddy.contains("084°, 157 nm")
@@ -368,7 +369,7 @@ test "t steps through the targets, and keeps what was typed" {
 }
 
 test "a target lasts until its leg is logged, and t is then an ordinary character" {
-  var player = Player.new(ocean.invent(12))
+  var player = Player.on_ocean_12()
   screen = player.press("8t3\rt")
   expect screen.contains("East         t_") and screen.contains("Noddy Atoll  295 E  517 N")
   expect player.press("\x7f282, 515\r").contains("It's Noddy Atoll!")
@@ -377,7 +378,7 @@ test "a target lasts until its leg is logged, and t is then an ordinary characte
 }
 
 test "a target lasts through a restatement, where t is an ordinary character" {
-  var player = Player.new(ocean.invent(12))
+  var player = Player.on_ocean_12()
   screen = player.press("111\r275, 457\r" + "ttbt")
   expect screen.contains("East         t_") and screen.contains("Gannet Isle  371 E  382 N")
   expect player.press("\x7f371, 482\r").contains("from there 180°, 100 nm")
@@ -401,16 +402,12 @@ test "the line of keys offers t only with a heading, and still fits" {
   expect not screen_after("0\r100\r160\r" + each("0\r", "b")).contains("t target")
 }
 
-const page_up = "\x1b[5~"
-
 test "after Page Up, the log shows a new leg" {
-  var player = Player.new(ocean.invent(12))
+  var player = Player.on_ocean_12()
   expect not player.press("020\r300, 500\r".repeat(7)).contains("│   1  020 ")
   expect player.press(page_up).contains("│   1  020 ")
   expect player.press("020\r301, 501\r").contains("│   8  020 ")
 }
-
-const page_down = "\x1b[6~"
 
 // Returns the rows of the log's panel that are in view, without its heading or its scroll bar.
 fn log_rows(screen: Str) -> List<Text> {
@@ -430,7 +427,7 @@ const log_steps = [
   "k",
   "u",
   "b3 4\r",
-  "b\x1b",
+  "b{escape}",
   "t",
   "??",
 ]

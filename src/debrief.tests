@@ -1,4 +1,5 @@
-import ./player { Player, badly_steered, keys_to_landfall, screen_after, well_steered }
+import ./keyboard { down }
+import ./player { Player, badly_steered, keys_to_landfall, on_ocean_12, screen_after, well_steered }
 import ./samples { at }
 import ./plane
 
@@ -48,8 +49,7 @@ fn debrief_of_ocean_12(east: Int, north: Int, slip: Int = 0) -> Text {
     keys.add("110\r{belief.east}\r{belief.north}\r")
   }
 
-  var player = Player.new(ocean.invent(12))
-  player.press(keys)
+  on_ocean_12(keys)
 }
 
 test "a miss of one mile is within rounding, and gets no advice" {
@@ -134,11 +134,6 @@ test "on any flight, the bars and the last row are the sums of the rows above" (
   expect numbers_after(screen, "Wrong distance") == [sums[3]]
 }
 
-fn on_ocean_12(keys: Str) -> Text {
-  var player = Player.new(ocean.invent(12))
-  player.press(keys)
-}
-
 test "exact reckoning is flawless only with good steering" {
   good = on_ocean_12(well_steered)
   expect good.contains("Steered well on 4 of 4 legs.") and good.contains("Flawless")
@@ -149,7 +144,7 @@ test "exact reckoning is flawless only with good steering" {
 }
 
 test "a bird that's flown away from land and reckoned exactly isn't flawless" {
-  var player = Player.new(ocean.invent(12))
+  var player = Player.on_ocean_12()
   for _ in 0..10 {
     _ = player.press("270\r")
     :reckoning(leg, _) = player.app.flight.stage() else panic("an estimate follows a heading")
@@ -172,7 +167,7 @@ test "a flight that's steered well and reckoned exactly isn't flawless without l
 }
 
 test "a leg with no course isn't graded or counted" {
-  var player = Player.new(ocean.invent(12))
+  var player = Player.on_ocean_12()
   expect player.press("111\r371 382\rtt").contains("from there right here")
   _ = player.press("100\r")
   player.finish()
@@ -222,8 +217,7 @@ test commonest_fault {
 
 // Returns a leg's row in the steering view, once the flight has been finished.
 fn steering_of_leg_2(keys: Str) -> Text {
-  var player = Player.new(ocean.invent(12))
-  _ = player.press(keys)
+  var player = Player.on_ocean_12(keys)
   player.finish()
   steering_rows(player.press("s"))[1]
 }
@@ -239,14 +233,13 @@ test "the course is the route's when the hint gave that" {
 }
 
 test "s keeps the selected leg, and the next debrief opens on the reckoning" {
-  down = "\x1b[B"
   expect on_ocean_12(badly_steered + "{down}s{down}s\r").contains("Leg 3 of 6")
   expect on_ocean_12(badly_steered + "ss") == on_ocean_12(badly_steered)
   expect on_ocean_12(badly_steered + "sr" + well_steered) == on_ocean_12(well_steered)
 }
 
 test "the selected leg stays in view when s shortens a long list" {
-  screen = on_ocean_12("270\r0 0\r".repeat(10) + "s" + "\x1b[B".repeat(9) + "s")
+  screen = on_ocean_12("270\r0 0\r".repeat(10) + "s" + down.repeat(9) + "s")
   expect screen.contains("Error on each leg") and screen.contains("│  10  180 ")
 }
 
@@ -378,14 +371,8 @@ test "on any flight, the targets change nothing in the debrief but the steering"
   expect flight.minutes_left() == other_flight.minutes_left()
 }
 
-fn stopped_on_ocean_12(keys: Str) -> Player {
-  var player = Player.new(ocean.invent(12))
-  _ = player.press(keys + "qd")
-  player
-}
-
 test "a flight that's ended early is debriefed, with no landfall" {
-  var player = stopped_on_ocean_12("115\r272, 449\r")
+  var player = Player.on_ocean_12("115\r272, 449\rqd")
   screen = player.press("")
   expect screen.contains("Ended early") and screen.contains("Stopped 419 nm from the estuary,")
   expect screen.contains("│ 0 nm from where you reckoned.")
@@ -399,7 +386,7 @@ test "a flight that's ended early is debriefed, with no landfall" {
 }
 
 test "stopping drops a heading that wasn't entered, and the logged legs are graded as usual" {
-  var player = stopped_on_ocean_12("111\r251, 457\r" + "096\r394, 402\r" + "12")
+  var player = Player.on_ocean_12("111\r251, 457\r" + "096\r394, 402\r" + "12qd")
   screen = player.press("")
   expect screen.contains("Stopped 266 nm") and screen.contains("│ 24 nm from where you reckoned.")
   expect numbers_after(screen, "│   1 ") == [240, 24, 0, 0, 24]
@@ -414,7 +401,7 @@ test "stopping drops a heading that wasn't entered, and the logged legs are grad
 test "stopping at a sighting doesn't take the fix" {
   (fix, gap) = each(("", 10), ("\r", 0))
   expect on_ocean_12("t083\r282, 505\r").contains("It's Noddy Atoll!")
-  var player = stopped_on_ocean_12("t083\r282, 505\r" + fix)
+  var player = Player.on_ocean_12("t083\r282, 505\r" + fix + "qd")
   screen = player.press("")
   expect screen.contains("Stopped 438 nm") and screen.contains("│ {gap} nm from where you reckoned")
   expect numbers_after(screen, "│   1 ")[1..] == [0, 10, 0, 10]
@@ -440,7 +427,7 @@ test "after stopping, the same ocean can be flown from the start, or the next on
 
 test "a leg that's flown but not logged keeps its minutes and its verdict, and isn't studied" {
   // The second leg is flown wide, and its estimate is never given, or is taken back.
-  var player = stopped_on_ocean_12("115\r272 449\r" + "200\r" + each("", "1 2\ru"))
+  var player = Player.on_ocean_12("115\r272 449\r" + "200\r" + each("", "1 2\ru") + "qd")
   screen = player.press("")
   expect screen.contains("flown 8h00, strength for 23h30")
   expect screen.contains("│   1  240    0 ") and screen.contains("│   2  240 not logged ")
@@ -453,19 +440,19 @@ test "a leg that's flown but not logged keeps its minutes and its verdict, and i
 
   expect steering_rows(player.press("s")) == ["1 111° 115° 115° good", "2 111° 096° 200° wide"]
   expect player.press("").contains("Next time, start from the target's")
-  expect player.press("\x1b[B\r\x1b[B").contains("Leg 1 of 1")
+  expect player.press("{down}\r{down}").contains("Leg 1 of 1")
 }
 
 test "a flight that's stopped with land below isn't flawless" {
-  var player = stopped_on_ocean_12(well_steered.trim_suffix("664 298\r"))
+  var player = Player.on_ocean_12(well_steered.trim_suffix("664 298\r") + "qd")
   screen = player.press("")
   expect screen.contains("Ended early") and screen.contains("Steered well on 4 of 4 legs.")
   expect screen.contains("Your reckoning was exact.") and not screen.contains("Flawless")
 }
 
 test "the unlogged leg and the total stay in view under a long list" {
-  var player = stopped_on_ocean_12("270\r0 0\r".repeat(9) + "270\r")
-  screen = player.press("\x1b[B".repeat(8))
+  var player = Player.on_ocean_12("270\r0 0\r".repeat(9) + "270\rqd")
+  screen = player.press(down.repeat(8))
   expect screen.contains("Ended early") and screen.contains("flown 31h30, strength for 0h00")
   expect screen.lines()[19].starts_with("│   9 ")
   expect screen.lines()[20].starts_with("│  10  180 not logged")
@@ -521,10 +508,10 @@ test "on any flight, stopping grades the logged legs as flying on would, and los
 }
 
 test "steering for the wind and then reckoning at 30 knots is forgotten wind" {
-  var player = stopped_on_ocean_12("115\r272 449\r" + each("", "t") + "096\r384 406\r")
+  var player = Player.on_ocean_12("115\r272 449\r" + each("", "t") + "096\r384 406\rqd")
   screen = player.press("")
   expect numbers_after(screen, "│   2 ") == [240, 33, 0, 0, 33] and screen.contains("add the drift")
-  expect player.press("\x1b[B\r").contains("The wind changed your speed too.")
+  expect player.press("{down}\r").contains("The wind changed your speed too.")
 }
 
 fn charges_on_leg_2(estimate: Str) -> List<Int> {

@@ -1,15 +1,8 @@
 import ./bird { Leg }
 import ./grading
+import ./keyboard { escape, left_arrow, right_arrow }
 import ./plane { Miles }
-import ./player { Player, keys_to_landfall, keys_to_sighting, screen_after }
-
-const left = "\x1b[D"
-const right_arrow = "\x1b[C"
-
-fn on_ocean_12(keys: Str) -> Text {
-  var player = Player.new(ocean.invent(12))
-  player.press(keys)
-}
+import ./player { keys_to_landfall, keys_to_sighting, on_ocean_12, screen_after }
 
 // Returns the table's rows as a student reads them, each with its wind speed first.
 fn shown_table(screen: Str) -> List<List<Int>> {
@@ -27,10 +20,10 @@ test "the page on steering fits, with the leg's course and wind" {
 }
 
 test "Left and Right each turn the page" {
-  key = each(left, right_arrow)
+  key = each(left_arrow, right_arrow)
   expect on_ocean_12("?{key}").contains("How to reckon")
   expect on_ocean_12("?{key}{key}") == on_ocean_12("?")
-  expect on_ocean_12("8?t{key}\x1b") == on_ocean_12("8")
+  expect on_ocean_12("8?t{key}{escape}") == on_ocean_12("8")
 }
 
 test "the help opens at steering only while a heading is asked for, or steering is reviewed" {
@@ -48,11 +41,12 @@ test "the course that's repeated is the one that the leg is graded on" {
   expect on_ocean_12("030\r700 280\r?")
     .contains("course 111° (the route's), wind from 330°, 12 knots")
   expect on_ocean_12("111\r371 382\rtt?").contains("course none, wind")
-  expect on_ocean_12("111\r275 357\r081\rb275 457\r?{left}").contains("course 099°, wind from 330°")
+  expect on_ocean_12("111\r275 357\r081\rb275 457\r?{left_arrow}")
+    .contains("course 099°, wind from 330°")
 }
 
 test "no leg is repeated at a sighting, or after the flight" {
-  screen = screen_after(each(keys_to_sighting, keys_to_landfall) + "?{left}")
+  screen = screen_after(each(keys_to_sighting, keys_to_landfall) + "?{left_arrow}")
   expect screen.contains("How to steer") and not screen.contains("This leg")
 }
 

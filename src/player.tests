@@ -12,6 +12,13 @@ pub fn Player.new(take sea: Ocean, size: (Int, Int) = (80, 24)) -> Player {
   Player { app: App.new(sea), session: ui.Session.new(size) }
 }
 
+// Most examples are on this ocean. Its first leg runs for 240 minutes from 139 E, 500 N.
+pub fn Player.on_ocean_12(keys: Str = "") -> Player {
+  var player = Player.new(ocean.invent(12))
+  _ = player.press(keys)
+  player
+}
+
 pub fn Player.frame_after(edit self, keys: Str) -> tui.Frame {
   @session.send_keys(keys)
   @session.render((edit provider) => with ui.View = edit provider { view.show(edit @app) })
@@ -46,7 +53,14 @@ pub const badly_steered = "111\r275 457\r"
   + "143\r586 371\r"
   + "129\r664 298\r"
 
+// Returns the screen after these keys on `samples.strait`.
 pub fn screen_after(keys: Str) -> Text {
   var player = Player.new(samples.strait())
+  player.press(keys)
+}
+
+// Returns the screen after these keys on ocean 12.
+pub fn on_ocean_12(keys: Str) -> Text {
+  var player = Player.on_ocean_12()
   player.press(keys)
 }

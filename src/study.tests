@@ -1,9 +1,7 @@
+import ./keyboard { down, escape, up }
 import ./ocean { Spell }
 import ./player { Player, badly_steered, keys_to_landfall, screen_after }
 import ./samples
-
-const up = "\x1b[A"
-const down = "\x1b[B"
 
 test "a leg is worked through from where it was believed to begin" {
   screen = screen_after(keys_to_landfall + "\r")
@@ -33,7 +31,7 @@ test "the arrows stop at the first leg and the last" {
 }
 
 test "Enter or Esc goes back to the whole flight" {
-  expect screen_after(keys_to_landfall + "\r" + each("\r", "\x1b"))
+  expect screen_after(keys_to_landfall + "\r" + each("\r", escape))
     == screen_after(keys_to_landfall)
 }
 
@@ -102,8 +100,7 @@ test "on any leg, a miss of 1 nm is only within rounding, and no other miss is" 
 
 // Flies these keys on ocean 12, and studies a leg's steering once the flight has been finished.
 fn studying_steering(keys: Str, leg: Size) -> Player {
-  var player = Player.new(ocean.invent(12))
-  _ = player.press(keys)
+  var player = Player.on_ocean_12(keys)
   player.finish()
   _ = player.press("s" + down.repeat(leg - 1) + "\r")
   player

@@ -1,5 +1,6 @@
 import extra/tui
 import ./bird { Leg }
+import ./keyboard { down, escape, right_arrow }
 import ./ocean { Wind }
 import ./player { Player, keys_to_landfall, keys_to_sighting, screen_after }
 import ./samples { at, strait }
@@ -13,13 +14,13 @@ fn has_quit_after(keys: Str) -> Bool {
 test "q asks first only if a flight would be lost" {
   expect has_quit_after("q") and has_quit_after(keys_to_landfall + "q")
   expect not has_quit_after("0\rq") and has_quit_after("0\rqy")
-  expect screen_after("0\r12q3" + each("n", "\x1b")) == screen_after("0\r12")
+  expect screen_after("0\r12q3" + each("n", escape)) == screen_after("0\r12")
 }
 
 test "the question offers a debrief, and outside it d is an ordinary character" {
-  var player = Player.new(ocean.invent(12))
+  var player = Player.on_ocean_12()
   expect player.press("115\r272, 449\r9q").contains("y quit  n fly on  d debrief")
-  expect player.press(each("n", "\x1b")).contains("Heading      9_")
+  expect player.press(each("n", escape)).contains("Heading      9_")
   expect player.press("d").contains("Heading      9d_")
   expect player.press("?d?").contains("Heading      9d_")
   expect screen_after(keys_to_sighting + "d") == screen_after(keys_to_sighting)
@@ -34,11 +35,11 @@ test "no debrief is offered while the log is empty" {
 }
 
 test "the help fits on the screen, and leaves what was typed alone" {
-  screen = screen_after("?\x1b[C")
+  screen = screen_after("?{right_arrow}")
   expect screen.contains("Type a heading") and screen.contains("you reach 152 E 110 N")
   expect screen.contains("Press b to restate") and screen.contains("Earlier charges stand.")
   expect screen.contains("Bearing  180  195  210") and screen.contains("  east     0  -26  -50")
-  expect screen_after("12?3" + each("\r", "?", "q", "\x1b")) == screen_after("12")
+  expect screen_after("12?3" + each("\r", "?", "q", escape)) == screen_after("12")
 }
 
 test "the help's examples are right" {
@@ -130,13 +131,13 @@ test "the wildest restatements can be charted, graded and studied" {
   leg = "b-9999\r-9999\r" + "0\r9999\r9999\r"
   keys = "0\r120\r160\r{leg}k{leg}{leg}"
   expect screen_after(keys).contains("all  400    0 ")
-  expect screen_after(keys + "\x1b[B\r").contains("28250 nm +19998 +19953")
+  expect screen_after(keys + "{down}\r").contains("28250 nm +19998 +19953")
 }
 
 test "the wildest estimates can be logged, charted and studied" {
   corners = "0\r9999\r9999\r" + "0\r-9999\r-9999\rk" + "0\r9999\r9999\r" + "0\r-9999\r-9999\r"
   expect screen_after(corners).contains("all  400    0 ")
-  expect screen_after(corners + "\x1b[B\r").contains("28313 nm -19998 -20043")
+  expect screen_after(corners + "{down}\r").contains("28313 nm -19998 -20043")
 }
 
 // Returns every cell of the screen with its style, apart from those that state a wind. They're in
@@ -208,7 +209,7 @@ test "no cell of the screen depends on where the bird is, or on a wind that isn'
       ("u", "{estimate}\r"),
       ("\r", "\x7f"),
       ("b", "{truth.east}\r{truth.north}\r"),
-      ("b{estimate}", "\x1b"),
+      ("b{estimate}", escape),
       ("t", "t"),
       ("t?", "?"),
     ][turn.aside % 8]

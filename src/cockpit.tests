@@ -1,6 +1,7 @@
 import ./keyboard { escape, page_down, page_up }
 import ./player { Player, keys_to_landfall, keys_to_sighting, screen_after }
 import ./plane
+import ./reading { row_after, rows_below, words_below }
 import ./samples
 import ./steering { Steering }
 
@@ -131,8 +132,7 @@ fn FormKey.text(self) -> Text {
 
 // Returns what a field shows, without its cursor.
 fn shown(screen: Str, which: Field) -> Text {
-  (_, some(rest)) = screen.cut_text("│ {which.title} ") else panic("the field isn't on the screen")
-  rest.cut_text("│").0.replace("_", "").replace(" ", "")
+  row_after(screen, "│ {which.title} ").replace("_", "").replace(" ", "")
 }
 
 test "whatever is typed, the heading on the screen is the one that's flown" (keys: FormKeys) {
@@ -323,16 +323,14 @@ test "a space leads on to North, with or without a comma before it" {
   expect screen.contains("1  111 270/06  240   275   457") and screen.contains("Leg 2")
 }
 
-// Returns the two rows above the foot of the leg's panel, on one line.
-fn hint(screen: Str) -> Text {
-  screen.lines()[11..13].map(row => row.trim_prefix("│").cut_text("│").0.trim()).join(" ")
-}
+fn hint(screen: Str) -> Text { words_below(screen, "│ Heading ") }
 
 test "a student who has flown past the end of the coast isn't told where it lies" {
   var player = Player.on_ocean_12()
   hints = List.filled_by(7, _ => hint(player.press("030\r700\r280\r")))
   expect player.press("").contains("Leg 8")
   expect hints[each(0, 6)] == "No land yet, whatever you reckon. Try the route's course, 111°."
+  expect player.press("").lines()[11].starts_with("│ No land yet")
 }
 
 test "wherever the bird is, a reckoning that's ashore gets only the route's course" (
@@ -345,8 +343,8 @@ test "wherever the bird is, a reckoning that's ashore gets only the route's cour
   var player = Player.new(sea)
 
   // On the first leg, the estuary's bearing is the route's course.
-  (_, some(rest)) = player.press("").cut_text("from there ") else panic("it isn't on the screen")
-  course = rest.cut(',').0
+  first = player.press("")
+  course = row_after(first, "from there ").cut(',').0
   for heading in headings {
     _ = player.press("{heading}\r{ashore.east}\r{ashore.north}\r")
     if player.app.flight.stage() is :over(_) { return }
@@ -409,12 +407,7 @@ test "after Page Up, the log shows a new leg" {
   expect player.press("020\r301, 501\r").contains("│   8  020 ")
 }
 
-// Returns the rows of the log's panel that are in view, without its heading or its scroll bar.
-fn log_rows(screen: Str) -> List<Text> {
-  (_, some(rest)) = screen.cut_text("east north") else panic("the log isn't on the screen")
-  rows = rest.cut_text("\n╰").0.lines()[1..].map(line => line.trim_prefix("│").cut_text("│").0)
-  rows.map(row => copy row.replace("┃", "").trim()).filter(row => not row.is_empty())
-}
+fn log_rows(screen: Str) -> List<Text> { rows_below(screen, "east north") }
 
 // Each step is at most one change to the log, wherever the flight has got to.
 const log_steps = [

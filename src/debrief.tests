@@ -1,5 +1,8 @@
 import ./keyboard { down }
 import ./player { Player, badly_steered, keys_to_landfall, on_ocean_12, screen_after, well_steered }
+import ./reading {
+  error_row, numbers_after, shown_course, steering_rows, total_row, words_under_bars,
+}
 import ./samples { at }
 import ./plane
 
@@ -103,12 +106,6 @@ test "on any flight, the worst leg decides whether there's advice" (
   expect screen.contains("Next time") == (worst == 2)
 }
 
-// Returns the numbers that follow `label`, up to the edge of its panel.
-fn numbers_after(screen: Str, label: Str) -> List<Int> {
-  (_, some(rest)) = screen.cut_text(label) else panic("{label} isn't on the screen")
-  rest.cut_text("│").0.words().filter_map(word => word.to_int())
-}
-
 test "on any flight, the bars and the last row are the sums of the rows above" (
   headings: [plane.Bearing; 4],
   slips: [(i8, i8); 4],
@@ -125,10 +122,10 @@ test "on any flight, the bars and the last row are the sums of the rows above" (
 
   legs = flight.log.size
   screen = player.press("")
-  rows = List.filled_by(legs, index => numbers_after(screen, "│ {right(index + 1, 3)} "))
+  rows = List.filled_by(legs, index => error_row(screen, index + 1))
   expect rows.all(row => row.size == 5 and row[1] + row[2] + row[3] == row[4])
   sums = List.filled_by(5, column => rows.sum(row => row[column]))
-  expect numbers_after(screen, "│ all ") == sums
+  expect total_row(screen) == sums
   expect numbers_after(screen, "Forgotten wind") == [sums[1]]
   expect numbers_after(screen, "Wrong direction") == [sums[2]]
   expect numbers_after(screen, "Wrong distance") == [sums[3]]
@@ -140,7 +137,7 @@ test "exact reckoning is flawless only with good steering" {
 
   bad = on_ocean_12(badly_steered)
   expect bad.contains("Steered well on 2 of 6 legs.") and bad.contains("Your reckoning was exact.")
-  expect numbers_after(bad, "│ all ")[1..] == [0, 0, 0, 0] and not bad.contains("Flawless")
+  expect total_row(bad)[1..] == [0, 0, 0, 0] and not bad.contains("Flawless")
 }
 
 test "a bird that's flown away from land and reckoned exactly isn't flawless" {
@@ -173,13 +170,6 @@ test "a leg with no course isn't graded or counted" {
   player.finish()
   expect player.press("").contains(" of {player.app.flight.log.size - 1} legs.")
   expect steering_rows(player.press("s"))[1] == "2 - - 100° -"
-}
-
-// Returns the rows of the steering view's table, with one space between their cells.
-fn steering_rows(screen: Str) -> List<Text> {
-  (_, some(rest)) = screen.cut_text("leg course best yours verdict") else panic("it isn't shown")
-  rows = rest.lines().filter_map(line => line.strip_prefix("│"))
-  rows.map(row => row.cut_text("│").0.words().list().join(" ")).filter(row => not row.is_empty())
 }
 
 test "the steering view has no advice if every leg is good" {
@@ -249,17 +239,10 @@ test "the line of keys offers the other view, and still fits" {
   expect line.contains(offer) and line.trim_end().ends_with("q quit")
 }
 
-// Reads the course from the screen as a student would, while a heading is asked for.
-fn shown_course(screen: Str) -> Int? {
-  label = if screen.contains("No land yet") { "route's course, " } else { "from there " }
-  (_, some(rest)) = screen.cut_text(label) else panic("{label} isn't on the screen")
-  rest.cut_text("°").0.to_int()
-}
-
 // A slow model of a leg's row in the steering view, from the course and the wind that were shown.
 fn modeled_row(screen: Str, heading: Int) -> Text {
   course = shown_course(screen) else return "- - {heading.zero_pad(3)}° -"
-  [from, knots] = numbers_after(screen.replace("°,", " "), "Wind ") else panic("there's no wind")
+  [from, knots] = numbers_after(screen, "Wind ") else panic("there's no wind")
   exact = (F64(knots) * F64(from - course).to_radians().sin() / 30.0).asin().to_degrees()
   allowance = exact.round().to_int() else panic("an angle is finite")
   var verdict = "wide"
@@ -378,7 +361,7 @@ test "a flight that's ended early is debriefed, with no landfall" {
   expect screen.contains("│ 0 nm from where you reckoned.")
   expect screen.contains("Steered well on 1 of 1 leg.")
   expect screen.contains("Your reckoning was exact.") and not screen.contains("Flawless")
-  expect numbers_after(screen, "│   1 ") == [240, 0, 0, 0, 0] and not screen.contains("│   2 ")
+  expect error_row(screen, 1) == [240, 0, 0, 0, 0] and not screen.contains("│   2 ")
   expect screen.contains("flown 4h00, strength for 27h30")
   expect screen.contains("● true") and screen.contains("◆ believed")
   _ = player.press("q")
@@ -389,9 +372,9 @@ test "stopping drops a heading that wasn't entered, and the logged legs are grad
   var player = Player.on_ocean_12("111\r251, 457\r" + "096\r394, 402\r" + "12qd")
   screen = player.press("")
   expect screen.contains("Stopped 266 nm") and screen.contains("│ 24 nm from where you reckoned.")
-  expect numbers_after(screen, "│   1 ") == [240, 24, 0, 0, 24]
-  expect numbers_after(screen, "│   2 ") == [240, 0, 0, 0, 0]
-  expect numbers_after(screen, "│ all ") == [480, 24, 0, 0, 24]
+  expect error_row(screen, 1) == [240, 24, 0, 0, 24]
+  expect error_row(screen, 2) == [240, 0, 0, 0, 0]
+  expect total_row(screen) == [480, 24, 0, 0, 24]
   expect screen.contains("Next time, add the drift")
   expect steering_rows(player.press("s"))
     == ["1 111° 115° 111° no allowance", "2 111° 096° 096° good"]
@@ -404,7 +387,7 @@ test "stopping at a sighting doesn't take the fix" {
   var player = Player.on_ocean_12("t083\r282, 505\r" + fix + "qd")
   screen = player.press("")
   expect screen.contains("Stopped 438 nm") and screen.contains("│ {gap} nm from where you reckoned")
-  expect numbers_after(screen, "│   1 ")[1..] == [0, 10, 0, 10]
+  expect error_row(screen, 1)[1..] == [0, 10, 0, 10]
   expect steering_rows(player.press("s"))[0].ends_with("083° good")
 }
 
@@ -412,7 +395,7 @@ test "a stopped flight's gap is from a restatement only if that was entered" {
   (restatement, gap) = each(("b275, 457\r", 0), ("b275", 100), ("b275, 457", 100))
   screen = on_ocean_12("111\r275, 357\r{restatement}qd")
   expect screen.contains("Stopped 419 nm") and screen.contains("│ {gap} nm from where you reckoned")
-  expect numbers_after(screen, "│   1 ") == [240, 0, 70, 30, 100]
+  expect error_row(screen, 1) == [240, 0, 70, 30, 100]
 }
 
 test "after stopping, the same ocean can be flown from the start, or the next one" {
@@ -431,7 +414,7 @@ test "a leg that's flown but not logged keeps its minutes and its verdict, and i
   screen = player.press("")
   expect screen.contains("flown 8h00, strength for 23h30")
   expect screen.contains("│   1  240    0 ") and screen.contains("│   2  240 not logged ")
-  expect numbers_after(screen, "│ all ") == [480, 0, 0, 0, 0]
+  expect total_row(screen) == [480, 0, 0, 0, 0]
   expect screen.contains("Stopped 408 nm") and screen.contains("and 0 nm out when leg 2 began.")
   expect screen.contains("Steered well on 1 of 2 legs.") and screen.contains("reckoning was exact.")
 
@@ -492,30 +475,26 @@ test "on any flight, stopping grades the logged legs as flying on would, and los
   if is_unlogged { flown_on.app.flight.log_estimate(at(0, 0)) }
   flown_on.finish()
   finished = flown_on.press("")
-  for leg in 1..=legs {
-    expect numbers_after(screen, "│ {right(leg, 3)} ")
-      == numbers_after(finished, "│ {right(leg, 3)} ")
-  }
+  for leg in 1..=legs { expect error_row(screen, leg) == error_row(finished, leg) }
 
   // Every heading that was flown has the same verdict, logged or not.
   rows = legs + if is_unlogged { 1 } else { 0 }
   expect steering_rows(player.press("s")) == steering_rows(flown_on.press("s"))[..rows]
 
-  minutes =
-    List.filled_by(rows, index => numbers_after(screen, "│ {right(index + 1, 3)} ")[0]).sum()
-  expect minutes == before.minutes_flown() and numbers_after(screen, "│ all ")[0] == minutes
+  minutes = List.filled_by(rows, index => error_row(screen, index + 1)[0]).sum()
+  expect minutes == before.minutes_flown() and total_row(screen)[0] == minutes
   expect player.app.flight.minutes_left() == before.minutes_left()
 }
 
 test "steering for the wind and then reckoning at 30 knots is forgotten wind" {
   var player = Player.on_ocean_12("115\r272 449\r" + each("", "t") + "096\r384 406\rqd")
   screen = player.press("")
-  expect numbers_after(screen, "│   2 ") == [240, 33, 0, 0, 33] and screen.contains("add the drift")
+  expect error_row(screen, 2) == [240, 33, 0, 0, 33] and screen.contains("add the drift")
   expect player.press("{down}\r").contains("The wind changed your speed too.")
 }
 
 fn charges_on_leg_2(estimate: Str) -> List<Int> {
-  copy numbers_after(on_ocean_12("115\r272 449\r096\r{estimate}\rqd"), "│   2 ")[1..]
+  copy error_row(on_ocean_12("115\r272 449\r096\r{estimate}\rqd"), 2)[1..]
 }
 
 test charges_on_leg_2 {
@@ -530,19 +509,13 @@ test "the gap before an unlogged leg is from where it was believed to begin" {
   expect screen.contains("and {gap} nm out when leg 2 began.")
 }
 
-// Returns the words under the bars on ocean 12, on one line.
-fn closing_words(keys: Str) -> Text {
-  screen = on_ocean_12(keys)
-  (_, some(rest)) = screen.cut_text("Wrong distance") else panic("the bars aren't on the screen")
-  rows = rest.cut_text("╰").0.lines()[1..].filter_map(line => line.strip_prefix("│"))
-  rows.flat_map(row => row.cut_text("│").0.words().list()).join(" ")
-}
+fn closing_words(keys: Str) -> Text { words_under_bars(on_ocean_12(keys)) }
 
 test "a wrong restatement is named in place of praise, and costs nothing" {
   ending = each("qd", "096\rqd", "096\r215 469\r119\r352 417\r119\r464 373\r")
   keys = "115\r272 449\rb72 524\r{ending}"
   expect closing_words(keys) == "Leg 2 was restated 214 nm out."
-  expect numbers_after(on_ocean_12(keys), "│ all ")[1..] == [0, 0, 0, 0]
+  expect total_row(on_ocean_12(keys))[1..] == [0, 0, 0, 0]
 }
 
 test "a flight that's restated wrongly and steered well still makes landfall" {
@@ -563,8 +536,7 @@ test "a restatement is wrong only if it's worse than the estimate, and advice fo
   expect closing_words("{before}{each(450, 557)}\rqd") == Advice.direction.text
   expect closing_words("{before}257\rqd")
     == "Leg 2 was restated 200 nm out. {Advice.direction.text}"
-  expect numbers_after(on_ocean_12("{before}{each(450, 257)}\rqd"), "│   1 ")
-    == [240, 0, 70, 30, 100]
+  expect error_row(on_ocean_12("{before}{each(450, 257)}\rqd"), 1) == [240, 0, 70, 30, 100]
 }
 
 // Every leg is reckoned exactly, so only a restatement can put the student out. Small slips often
@@ -607,7 +579,7 @@ test "working between the columns is within rounding, and the nearest column get
   expect closing_words("115\r271 450\rqd") == "Within rounding on every leg."
 
   nearest = "115\r267 440\rqd"
-  expect numbers_after(on_ocean_12(nearest), "│   1 ") == [240, 0, 10, 0, 10]
+  expect error_row(on_ocean_12(nearest), 1) == [240, 0, 10, 0, 10]
   expect closing_words(nearest)
     == "Next time, check the signs and that sine is east, and work between the table's columns."
 }

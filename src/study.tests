@@ -1,6 +1,7 @@
 import ./keyboard { down, escape, up }
 import ./ocean { Spell }
 import ./player { Player, badly_steered, keys_to_landfall, screen_after }
+import ./reading { row_after, words_below, words_under_bars }
 import ./samples
 
 test "a leg is worked through from where it was believed to begin" {
@@ -51,16 +52,8 @@ test "on any leg, the worked lengths are speed times time, to the nearest mile" 
   var player = Player.new(sea)
   screen = player.press("{heading}\r0\r0\r\r")
   for (row, knots) in [("Air run", 30), ("Drift", Int(spell.wind.knots))] {
-    (_, some(rest)) = screen.cut_text(row) else panic("{row} isn't on the screen")
-    expect rest.words().get(1) == "{(F64(knots * spell.minutes) / 60.0).round()}"
+    expect row_after(screen, row).words().get(1) == "{(F64(knots * spell.minutes) / 60.0).round()}"
   }
-}
-
-// Returns the words under the bars, on one line.
-fn remark(screen: Str) -> Text {
-  (_, some(rest)) = screen.cut_text("Wrong distance") else panic("the bars aren't on the screen")
-  rows = rest.lines()[1..].filter_map(line => line.strip_prefix("│"))
-  rows.flat_map(row => row.cut_text("│").0.words().list()).join(" ")
 }
 
 test "exact work on a short leg isn't told that it left out the wind" {
@@ -70,7 +63,7 @@ test "exact work on a short leg isn't told that it left out the wind" {
   screen = player.press(down + "\r")
   expect screen.contains("Leg 2 of") and screen.contains("Miss             1 nm")
   expect screen.contains("Forgotten wind  ■■■■■■■■■■     1 nm")
-  expect remark(screen) == "Within rounding."
+  expect words_under_bars(screen) == "Within rounding."
 }
 
 // A mile each way is a miss of 1 nm, and two miles either way is 2 nm or more.
@@ -88,7 +81,7 @@ test "on any leg, a miss of 1 nm is only within rounding, and no other miss is" 
   _ = player.press("{heading}\r")
   :reckoning(leg, _) = player.app.flight.stage() else panic("an estimate follows a heading")
   answer = player.app.flight.belief().plus(leg.ground_run())
-  said = remark(player.press("{answer.east + slip.0}\r{answer.north + slip.1}\r\r"))
+  said = words_under_bars(player.press("{answer.east + slip.0}\r{answer.north + slip.1}\r\r"))
   match max(slip.0.abs(), slip.1.abs()) {
     0 => expect said == "Exactly right."
     1 => expect said == "Within rounding."
@@ -107,10 +100,7 @@ fn studying_steering(keys: Str, leg: Size) -> Player {
 }
 
 // Returns all the words in the left panel, on one line.
-fn Player.panel(edit self) -> Text {
-  rows = @press("").lines().filter_map(line => line.strip_prefix("│"))
-  rows.flat_map(row => row.cut_text("│").0.words().list()).join(" ")
-}
+fn Player.panel(edit self) -> Text { words_below(@press(""), "╭") }
 
 fn steering_study(keys: Str, leg: Size) -> Text {
   var player = studying_steering(keys, leg)

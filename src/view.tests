@@ -3,6 +3,7 @@ import ./bird { Leg }
 import ./keyboard { down, escape, right_arrow }
 import ./ocean { Wind }
 import ./player { Player, keys_to_landfall, keys_to_sighting, screen_after }
+import ./reading { numbers_after, shown_course }
 import ./samples { at, strait }
 
 fn has_quit_after(keys: Str) -> Bool {
@@ -89,27 +90,21 @@ test "no keys resume a flight that was stopped" (typed: u8, choices: Choices) {
   }
 }
 
-// Returns the number that follows `label` on the screen, after skipping that many others.
-fn number_after(screen: Str, label: Str, skip: Int = 0) -> F64 {
-  (_, some(rest)) = screen.cut_text(label) else panic("{label} isn't on the screen")
-  rest.replace("°,", " ").words().filter_map(word => word.to_float())[skip]
-}
-
 // Works the leg as a student with a calculator would, from nothing but the screen.
-fn calculated_estimate(screen: Str, heading: F64) -> Text {
-  hours = number_after(screen, "Time") / 60.0
-  air = number_after(screen, "Airspeed") * hours
-  drift = number_after(screen, "Wind", skip: 1) * hours
-  (toward, from) = (heading.to_radians(), number_after(screen, "Wind").to_radians())
-  east = number_after(screen, "Leg begins") + air * toward.sin() - drift * from.sin()
-  north = number_after(screen, "Leg begins", skip: 1) + air * toward.cos() - drift * from.cos()
+fn calculated_estimate(screen: Str, heading: Int) -> Text {
+  hours = F64(numbers_after(screen, "Time")[0]) / 60.0
+  (wind, start) = (numbers_after(screen, "Wind"), numbers_after(screen, "Leg begins"))
+  (air, drift) = (F64(numbers_after(screen, "Airspeed")[0]) * hours, F64(wind[1]) * hours)
+  (toward, from) = (F64(heading).to_radians(), F64(wind[0]).to_radians())
+  east = F64(start[0]) + air * toward.sin() - drift * from.sin()
+  north = F64(start[1]) + air * toward.cos() - drift * from.cos()
   "{east.round()}\r{north.round()}\r"
 }
 
 test "a student with a calculator is never more than a mile out on a leg, or told off" {
   var player = Player.new(ocean.invent(u32(each(0..100))))
   var screen = player.press("")
-  heading = number_after(screen, "from there")
+  heading = numbers_after(screen, "from there")[0]
   while not screen.contains("study the leg") {
     screen = player.press(calculated_estimate(player.press("{heading}\r"), heading))
     if screen.contains("take the fix") { screen = player.press("\r") }
@@ -234,14 +229,12 @@ test "nothing is given away in sight of an island or land, until the estimate is
 }
 
 // Steers for the estuary as the screen gives it, or on the route's course when the screen says to.
-fn calculated_heading(screen: Str) -> F64 {
-  is_ashore = screen.contains("No land yet")
-  course =
-    number_after(screen.replace("°.", "°,"), if is_ashore { "course," } else { "from there" })
-  crosswind = number_after(screen, "Wind", skip: 1)
-    * (number_after(screen, "Wind") - course).to_radians().sin()
-  correction = (crosswind / number_after(screen, "Airspeed")).asin().to_degrees()
-  (course + correction + 360.0).round() % 360.0
+fn calculated_heading(screen: Str) -> Int {
+  course = shown_course(screen) else panic("the estuary gives a course")
+  wind = numbers_after(screen, "Wind")
+  crosswind = F64(wind[1]) * F64(wind[0] - course).to_radians().sin()
+  correction = (crosswind / F64(numbers_after(screen, "Airspeed")[0])).asin().to_degrees()
+  ((F64(course) + correction + 360.0).round().to_int() else panic("an angle is finite")) % 360
 }
 
 test "a student with a calculator makes landfall on any ocean, from the screen alone" (

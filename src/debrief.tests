@@ -1,3 +1,4 @@
+import ./attempts { Attempt }
 import ./keyboard { down }
 import ./player { Player, badly_steered, keys_to_landfall, on_ocean_12, screen_after, well_steered }
 import ./reading {
@@ -163,39 +164,6 @@ test "a flight that's steered well and reckoned exactly isn't flawless without l
   expect screen.contains("Your reckoning was exact.") and not screen.contains("Flawless")
 }
 
-test "a leg with no course isn't graded or counted" {
-  var player = Player.on_ocean_12()
-  expect player.press("111\r371 382\rtt").contains("from there right here")
-  _ = player.press("100\r")
-  player.finish()
-  expect player.press("").contains(" of {player.app.flight.log.size - 1} legs.")
-  expect steering_rows(player.press("s"))[1] == "2 - - 100° -"
-}
-
-test "the steering view has no advice if every leg is good" {
-  screen = on_ocean_12(well_steered + "s")
-  expect steering_rows(screen) == [
-    "1 111° 115° 115° good",
-    "2 111° 096° 096° good",
-    "3 111° 119° 119° good",
-    "4 111° 119° 119° good",
-  ]
-  expect screen.contains("Steered well on 4 of 4 legs.") and not screen.contains("Next time")
-}
-
-test "the steering view lists each leg's verdict, and advises on the commonest fault" {
-  screen = on_ocean_12(badly_steered + "s")
-  expect steering_rows(screen) == [
-    "1 111° 115° 111° no allowance",
-    "2 112° 098° 126° wrong side",
-    "3 105° 089° 119° wrong side",
-    "4 101° 106° 030° wide",
-    "5 133° 143° 143° good",
-    "6 133° 129° 129° good",
-  ]
-  expect screen.contains("Next time, turn into the wind")
-}
-
 test commonest_fault {
   []                                  => none
   [:good, :good]                      => none
@@ -203,23 +171,6 @@ test commonest_fault {
   [:wide, :wrong_side]                => :wrong_side
   [:wide, :wrong_side, :no_allowance] => :no_allowance
   [:no_allowance, :wide, :wide]       => :wide
-}
-
-// Returns a leg's row in the steering view, once the flight has been finished.
-fn steering_of_leg_2(keys: Str) -> Text {
-  var player = Player.on_ocean_12(keys)
-  player.finish()
-  steering_rows(player.press("s"))[1]
-}
-
-test "a restatement changes a leg's course only before its heading is flown" {
-  expect on_ocean_12("111\r275 357\r").contains("099°, 392 nm")
-  expect steering_of_leg_2("111\r275 357\r" + "081\r" + "b275 457\r") == "2 099° 081° 081° good"
-  expect steering_of_leg_2("111\r275 357\r" + "b275 457\r" + "081\r") == "2 112° 098° 081° wide"
-}
-
-test "the course is the route's when the hint gave that" {
-  expect steering_of_leg_2("030\r700 280\r" + "096\r") == "2 111° 096° 096° good"
 }
 
 test "s keeps the selected leg, and the next debrief opens on the reckoning" {
@@ -237,121 +188,6 @@ test "the line of keys offers the other view, and still fits" {
   (keys, offer) = each(("", "s steering"), ("s", "s reckoning"))
   line = screen_after(keys_to_landfall + keys).lines()[23]
   expect line.contains(offer) and line.trim_end().ends_with("q quit")
-}
-
-// A slow model of a leg's row in the steering view, from the course and the wind that were shown.
-fn modeled_row(screen: Str, heading: Int) -> Text {
-  course = shown_course(screen) else return "- - {heading.zero_pad(3)}° -"
-  [from, knots] = numbers_after(screen, "Wind ") else panic("there's no wind")
-  exact = (F64(knots) * F64(from - course).to_radians().sin() / 30.0).asin().to_degrees()
-  allowance = exact.round().to_int() else panic("an angle is finite")
-  var verdict = "wide"
-  for gap in reverse 0..=3 {
-    if is_apart(heading, course - allowance, gap) { verdict = "wrong side" }
-    if is_apart(heading, course, gap) { verdict = "no allowance" }
-  }
-
-  if 4.any_below(gap => is_apart(heading, course + allowance, gap)) { verdict = "good" }
-  best = (course + allowance + 360) % 360
-  "{course.zero_pad(3)}° {best.zero_pad(3)}° {heading.zero_pad(3)}° {verdict}"
-}
-
-fn is_apart(one: Int, other: Int, gap: Int) -> Bool {
-  (one - other + gap) % 360 == 0 or (one - other - gap) % 360 == 0
-}
-
-// Where a student may believe that they are. Few drawn positions would be an island, or ashore.
-type Place = at_sea(i8, i8) | on_island(u8) | ashore
-
-fn Place.keys(self, sea: ocean.Chart) -> Text {
-  position = match self {
-    :at_sea(east, north) => at(400 + 2 * Int(east), 400 + 2 * Int(north))
-    :on_island(choice) => sea.islands[choice % 3].position
-    :ashore => sea.estuary
-  }
-
-  "{position.east} {position.north}\r"
-}
-
-// What the student does on one leg. The heading is a turn from the course, so that it's often near.
-type Attempt {
-  presses_of_t: u8,
-  restated_before: Place?,
-  turn: i8,
-  restated_after: Place?,
-  estimate: Place,
-  retyped: Place?,
-  takes_fix: Bool,
-}
-
-fn Player.restate_if_allowed(edit self, place: Place?) {
-  if place is some(believed) and @app.flight.can_restate() {
-    _ = @press("b" + believed.keys(@app.flight.chart()))
-  }
-}
-
-// Flies one leg, and returns the heading with the screen that it was flown from.
-fn Player.attempt(edit self, attempt: Attempt, presses_of_t: Size, heading: Int?) -> (Int, Text) {
-  sea = copy @app.flight.chart()
-  _ = @press("t".repeat(presses_of_t))
-  @restate_if_allowed(attempt.restated_before)
-  screen = @press("")
-  flown = heading else ((shown_course(screen) else 0) + attempt.turn).floor_mod(360)
-  _ = @press("{flown}\r")
-  @restate_if_allowed(attempt.restated_after)
-  _ = @press(attempt.estimate.keys(sea))
-  if attempt.retyped is some(place) and @app.flight.can_retract() {
-    _ = @press("t".repeat(presses_of_t) + "u" + place.keys(sea))
-  }
-
-  if @app.flight.stage() is :sighting(..) {
-    _ = @press(if attempt.takes_fix { "\r" } else { "k" })
-  }
-
-  (flown, screen)
-}
-
-test "on any flight, each heading is graded from the screen that it was flown from" (
-  number: u32,
-  attempts: [Attempt; 5],
-) {
-  set_time_limit(120s)
-
-  // Five winds and no room for the chart keep the test quick. A tall screen has room for every leg.
-  var sea = ocean.invent(number), rows = List<Text>()
-  sea.weather.truncate(5)
-  var player = Player.new(sea, (41, 32))
-  while player.app.flight.stage() is not :over(_) {
-    attempt = attempts[rows.size % 5]
-    (heading, screen) = player.attempt(attempt, attempt.presses_of_t % 5, none)
-    rows.push("{rows.size + 1} {modeled_row(screen, heading)}")
-  }
-
-  screen = player.press("s")
-  expect steering_rows(screen) == rows
-  (good, graded) = (rows.count(row => row.ends_with("good")), rows.count(row => not row.has('-')))
-  expect screen.contains("Steered well on {good} of {graded} leg")
-  expect screen.contains("Next time") == (good < graded)
-}
-
-test "on any flight, the targets change nothing in the debrief but the steering" (
-  number: u32,
-  attempts: [Attempt; 4],
-) {
-  set_time_limit(120s)
-  var sea = ocean.invent(number)
-  sea.weather.truncate(4)
-  var one = Player.new(copy sea, (41, 24)), other = Player.new(sea, (41, 24))
-  while one.app.flight.stage() is not :over(_) {
-    attempt = attempts[one.app.flight.log.size % 4]
-    (heading, _) = one.attempt(attempt, attempt.presses_of_t % 5, none)
-    _ = other.attempt(attempt, 0, heading)
-  }
-
-  (flight, other_flight) = (one.app.flight, other.app.flight)
-  expect flight.stage() == other_flight.stage() and flight.log == other_flight.log
-  expect flight.charges() == other_flight.charges()
-  expect flight.minutes_left() == other_flight.minutes_left()
 }
 
 test "a flight that's ended early is debriefed, with no landfall" {
@@ -458,7 +294,7 @@ test "on any flight, stopping grades the logged legs as flying on would, and los
   sea.weather.truncate(5)
   var player = Player.new(sea, (41, 32))
   for attempt in attempts[..1 + more_legs % 3] {
-    _ = player.attempt(attempt, attempt.presses_of_t % 5, none)
+    _ = attempt.fly(edit player)
     if player.app.flight.stage() is :over(_) { return }
   }
 

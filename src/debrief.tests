@@ -1,7 +1,7 @@
 import ./keyboard { down }
 import ./player { Player, badly_steered, keys_to_landfall, on_ocean_12, screen_after, well_steered }
 import ./reading { error_row, numbers_after, total_row, words_under_bars }
-import ./samples { at }
+import ./samples { Slip, at }
 import ./plane
 
 test "at landfall both tracks are shown, with the error divided" {
@@ -73,8 +73,6 @@ test "no miss is exact, and one of two miles or more gets advice" {
   expect debrief_of_ocean_12(285, 500).contains("Next time, halve the minutes")
 }
 
-// A mile each way is a miss of 1 nm, and two miles either way is 2 nm or more.
-type Slip = Int where -2 <= it <= 2
 type Slips = List<(Slip, Slip)> where it.size <= 4
 
 test "on any flight, the worst leg decides whether there's advice" (
@@ -204,77 +202,19 @@ test charges_on_leg_2 {
   "391 436" => [48, 0, 0, 48]
 }
 
-fn closing_words(keys: Str) -> Text { words_under_bars(on_ocean_12(keys)) }
-
-test "a wrong restatement is named in place of praise, and costs nothing" {
-  ending = each("qd", "096\rqd", "096\r215 469\r119\r352 417\r119\r464 373\r")
-  keys = "115\r272 449\rb72 524\r{ending}"
-  expect closing_words(keys) == "Leg 2 was restated 214 nm out."
-  expect total_row(on_ocean_12(keys))[1..] == [0, 0, 0, 0]
-}
-
-test "a flight that's restated wrongly and steered well still makes landfall" {
-  screen = on_ocean_12("115\r272 449\rb72 524\r096\r215 469\r119\r352 417\r119\r464 373\r")
-  expect screen.contains("Landfall") and screen.contains("214 nm from where you reckoned.")
-}
-
-test closing_words {
-  "115\r272 449\rb273 450\rqd"                         => "Your reckoning was exact."
-  "115\r273 449\rb274 449\rqd"                         => "Leg 2 was restated 2 nm out."
-  "115\r272 449\rb0 0\rb272 449\rqd"                   => "Your reckoning was exact."
-  "115\r272 449\rb0 0\ru272 449\rqd"                   => "Your reckoning was exact."
-  "115\r272 449\rb282 449\r096\r425 394\rb435 394\rqd" => "Leg 3 was restated 20 nm out."
-}
-
 test "a restatement is wrong only if it's worse than the estimate, and advice follows it" {
   before = "111\r275 357\rb275 "
-  expect closing_words("{before}{each(450, 557)}\rqd") == Advice.direction.text
-  expect closing_words("{before}257\rqd")
+  expect words_under_bars(on_ocean_12("{before}{each(450, 557)}\rqd")) == Advice.direction.text
+  expect words_under_bars(on_ocean_12("{before}257\rqd"))
     == "Leg 2 was restated 200 nm out. {Advice.direction.text}"
   expect error_row(on_ocean_12("{before}{each(450, 257)}\rqd"), 1) == [240, 0, 70, 30, 100]
 }
 
-// Every leg is reckoned exactly, so only a restatement can put the student out. Small slips often
-// tie, or fall on either side of 2 nm.
-test "on any flight, the debrief names the worst wrong restatement, or else gives praise" (
-  number: u32,
-  heading: plane.Bearing,
-  slips: [(Slip, Slip)?; 4],
-  is_last_unlogged: Bool,
-) {
-  sea = ocean.invent(number)
-  var player = Player.new(sea), truth = sea.chart.start, farthest = 1.0, named: Text? = none
-  edit flight = player.app.flight
-  for index, slip in slips {
-    flight.steer(heading)
-    :reckoning(leg, _) = flight.stage() else panic("an estimate follows a heading")
-    if index == 3 and is_last_unlogged { break }
-    truth = truth.plus(leg.ground_run())
-    flight.log_estimate(flight.belief().plus(leg.ground_run()))
-    flight.ignore_sighting()
-    if flight.stage() is :over(_) { break }
-    (east, north) = slip else continue
-    gap = flight.belief().minus(truth)
-    miles = F64(east).hypot(F64(north)).round()
-    if miles > max(farthest, F64(gap.east).hypot(F64(gap.north)).round()) {
-      (farthest, named) = (miles, "Leg {index + 2} was restated {miles} nm out.")
-    }
-
-    flight.restate(truth.plus(at(east, north)))
-  }
-
-  if flight.can_stop() { flight.stop() }
-  screen = player.press("")
-  is_praised = screen.contains("Flawless") or screen.contains("Your reckoning was exact.")
-  expect is_praised == (named is none) and screen.contains("was restated") == not is_praised
-  if named is some(words) { expect screen.contains(words) }
-}
-
 test "working between the columns is within rounding, and the nearest column gets advice on that" {
-  expect closing_words("115\r271 450\rqd") == "Within rounding on every leg."
+  expect words_under_bars(on_ocean_12("115\r271 450\rqd")) == "Within rounding on every leg."
 
   nearest = "115\r267 440\rqd"
   expect error_row(on_ocean_12(nearest), 1) == [240, 0, 10, 0, 10]
-  expect closing_words(nearest)
+  expect words_under_bars(on_ocean_12(nearest))
     == "Next time, check the signs and that sine is east, and work between the table's columns."
 }

@@ -4,6 +4,9 @@ import ./plane { Miles }
 
 pub fn at(east: Int, north: Int) -> Miles { Miles { east, north } }
 
+// A mile each way is a miss of 1 nm, and two miles either way is 2 nm or more.
+pub type Slip = Int where -2 <= it <= 2
+
 pub const westerly = Wind { from: 270, knots: 10 }
 pub const calm = Wind { from: 0, knots: 0 }
 

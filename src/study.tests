@@ -2,7 +2,7 @@ import ./keyboard { down, escape, up }
 import ./ocean { Spell }
 import ./player { Player, badly_steered, keys_to_landfall, screen_after }
 import ./reading { row_after, words_below, words_under_bars }
-import ./samples
+import ./samples { Slip }
 
 test "a leg is worked through from where it was believed to begin" {
   screen = screen_after(keys_to_landfall + "\r")
@@ -65,9 +65,6 @@ test "exact work on a short leg isn't told that it left out the wind" {
   expect screen.contains("Forgotten wind  ■■■■■■■■■■     1 nm")
   expect words_under_bars(screen) == "Within rounding."
 }
-
-// A mile each way is a miss of 1 nm, and two miles either way is 2 nm or more.
-type Slip = Int where -2 <= it <= 2
 
 test "on any leg, a miss of 1 nm is only within rounding, and no other miss is" (
   heading: plane.Bearing,

@@ -1,5 +1,7 @@
+// Restating where a leg begins, with b, during the flight.
 import ./grading { Charges }
 import ./keyboard { down, escape }
+import ./ocean
 import ./plane { Miles }
 import ./samples
 import ./player { Player, screen_after }

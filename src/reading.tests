@@ -42,6 +42,9 @@ pub fn steering_rows(screen: Str) -> List<Text> {
   rows_below(screen, "leg course best yours verdict").map(row => single_spaced(row))
 }
 
+// Returns the words under the field, while a heading is asked for.
+pub fn hint(screen: Str) -> Text { words_below(screen, "│ Heading ") }
+
 // Returns the course, while a heading is asked for. An island that's right here gives none.
 pub fn shown_course(screen: Str) -> Int? {
   label = if screen.contains("No land yet") { "route's course, " } else { "from there " }

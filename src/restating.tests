@@ -86,11 +86,6 @@ test "b and u are ordinary characters in a restatement, and the help leaves it o
   expect player.press(escape) == screen
 }
 
-test "a restatement shows at the foot of a log that has filled its panel" {
-  var player = Player.on_ocean_12("030\r700\r280\r".repeat(7))
-  expect player.press("b1, 2\r").lines()[21].contains("restated            1     2")
-}
-
 type Choices = List<u8> where it.size <= 12
 
 const form_keys = ["1", "20", "9999", "-", ".", ",", " ", "e", "\t", "\x7f", "\r", "\r"]

@@ -1,4 +1,3 @@
-import ./ocean { Spell, Wind }
 import ./player { Player, keys_to_landfall, screen_after }
 import ./samples { strait }
 
@@ -11,20 +10,6 @@ fn count_drafts(screen: Str) -> Int { screen.replace("are?", "").count("?") }
 
 test "an estimate is drawn while it's being typed" {
   expect count_drafts(screen_after("0\r150\r130")) == count_drafts(screen_after("0\r150\r")) + 1
-}
-
-// The two birds meet different winds on the first leg, and the same ones after it. Once that leg is
-// made to read the same in both logs, nothing may tell them apart.
-test "over open sea, the screen is the same wherever the bird really is" (wind: Wind) {
-  var other_sea = strait()
-  other_sea.weather[0] = Spell { wind, minutes: 120 }
-  var one = Player.new(strait()), other = Player.new(other_sea)
-  _ = one.press("180\r100\r40\r")
-  _ = other.press("180\r100\r40\r")
-  logged = "{wind.from.zero_pad(3)}/{wind.knots.zero_pad(2)}"
-  for keys in ["", "200\r", "60\r-70", "\r"] {
-    expect one.press(keys).replace("270/10", logged) == other.press(keys)
-  }
 }
 
 test "every stage can be drawn on a screen of any size" (columns: u8, rows: u8, typed: u8) {

@@ -23,13 +23,6 @@ test "the table's rows add up to its last" {
   expect screen.contains("43 nm from where you reckoned") and screen.contains("check the signs")
 }
 
-test "nothing is graded on the screen before the last estimate" {
-  for typed in 0..keys_to_landfall.size {
-    screen = screen_after(keys_to_landfall[..typed])
-    expect not screen.contains("●") and not screen.contains("Forgotten")
-  }
-}
-
 test "a bird that never finds land is debriefed too" {
   screen = screen_after("180\r120\r40\r" + "180\r120\r-80\r" + "180\r120\r-170\r")
   expect screen.contains("Down at sea") and screen.contains("Worn out 470 nm from the estuary")

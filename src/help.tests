@@ -3,6 +3,7 @@ import ./grading
 import ./keyboard { escape, left_arrow, right_arrow }
 import ./plane { Miles }
 import ./player { keys_to_landfall, keys_to_sighting, on_ocean_12, screen_after }
+import ./samples { at }
 
 // Returns the table's rows as a student reads them, each with its wind speed first.
 fn shown_table(screen: Str) -> List<List<Int>> {
@@ -67,6 +68,20 @@ test "a student who takes the nearest column is always good, whichever way a tie
       expect steering.grade(course, Wind { from, knots: row[0] }, heading).verdict is :good
     }
   }
+}
+
+test "the help fits on the screen, and leaves what was typed alone" {
+  screen = screen_after("?{right_arrow}")
+  expect screen.contains("Type a heading") and screen.contains("you reach 152 E 110 N")
+  expect screen.contains("Press b to restate") and screen.contains("Earlier charges stand.")
+  expect screen.contains("Bearing  180  195  210") and screen.contains("  east     0  -26  -50")
+  expect screen_after("12?3" + each("\r", "?", "q", escape)) == screen_after("12")
+}
+
+test "the examples on reckoning are right" {
+  leg = Leg { heading: 60, wind: Wind { from: 0, knots: 10 }, minutes: 120 }
+  expect leg.air_run() == at(52, 30) and leg.drift() == at(0, -20)
+  expect plane.step(35, 100) == at(57, 82)
 }
 
 test "the page on reckoning fits, and says to work between the columns and how to round" {

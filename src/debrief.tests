@@ -34,6 +34,13 @@ test "the same ocean can be flown again, or the next one" {
   expect screen_after(keys_to_landfall + "n").contains("ocean 8")
 }
 
+test "the ocean after the last one is ocean 0" {
+  var player = Player.new(ocean.invent(4_294_967_295))
+  screen = player.press("90\r1, 1\rqdn")
+  expect screen.lines()[0].contains("ocean 0 ") and screen.lines()[0].contains("strength for 42h00")
+  expect screen.contains("Leg begins   563 E  624 N")
+}
+
 // Crosses ocean 12 on 090 and then 110, and returns the debrief. The first leg's answer is
 // (283, 500), and each later leg is answered exactly but for `slip` miles east.
 fn debrief_of_ocean_12(east: Int, north: Int, slip: Int = 0) -> Text {

@@ -2,7 +2,7 @@ import ./bird { Leg }
 import ./grading
 import ./keyboard { escape, left_arrow, right_arrow }
 import ./plane { Miles }
-import ./player { keys_to_landfall, keys_to_sighting, on_ocean_12, screen_after }
+import ./player { Player, keys_to_landfall, keys_to_sighting, on_ocean_12, screen_after }
 import ./samples { at }
 
 // Returns the table's rows as a student reads them, each with its wind speed first.
@@ -44,6 +44,17 @@ test "the course that's repeated is the one that the leg is graded on" {
   expect on_ocean_12("111\r371 382\rtt?").contains("course none, wind")
   expect on_ocean_12("111\r275 357\r081\rb275 457\r?{left_arrow}")
     .contains("course 099°, wind from 330°")
+}
+
+test "the help in a restatement repeats the leg, and leaves the heading and the target alone" {
+  var player = Player.on_ocean_12("115\r272, 449\r" + "t9b1")
+  expect player.press("?").contains("How to reckon")
+  expect player.press(right_arrow).contains("This leg: course 019°, wind from 330°, 12 knots")
+  expect player.press(escape).contains("East         1_")
+
+  screen = player.press(escape)
+  expect screen.contains("Heading      9_") and screen.contains("Noddy Atoll  295 E  517 N")
+  expect screen.contains("Leg begins   272 E  449 N")
 }
 
 test "no leg is repeated at a sighting, or after the flight" {

@@ -12,6 +12,19 @@ test "after Page Up, the log shows a new leg" {
   expect player.press("020\r301, 501\r").contains("│   8  020 ")
 }
 
+test "restating a leg again replaces its line, and leaves the log scrolled up" {
+  var player = Player.on_ocean_12("020\r300, 500\r".repeat(7))
+  _ = player.press("b1, 2\r")
+  _ = player.press(page_up)
+  screen = player.press("b3, 4\r")
+  expect screen.contains("│   1  020 ") and screen.contains("Leg begins   3 E  4 N")
+
+  end = player.press(page_down)
+  [leg, restated] = log_rows(end).last_items(2) else panic("the log has two rows")
+  expect leg.starts_with("7  020 ") and restated == "restated            3     4"
+  expect end.count("restated") == 1
+}
+
 fn log_rows(screen: Str) -> List<Text> { rows_below(screen, "east north") }
 
 // Each step is at most one change to the log, wherever the flight has got to.

@@ -1,4 +1,5 @@
 // Which restatements are wrong, and how the debrief names one. restating.tests has the key b.
+import ./keyboard { down }
 import ./ocean
 import ./player { Player, on_ocean_12 }
 import ./reading { total_row, words_under_bars }
@@ -24,6 +25,18 @@ test closing_words {
   "115\r272 449\rb0 0\rb272 449\rqd"                   => "Your reckoning was exact."
   "115\r272 449\rb0 0\ru272 449\rqd"                   => "Your reckoning was exact."
   "115\r272 449\rb282 449\r096\r425 394\rb435 394\rqd" => "Leg 3 was restated 20 nm out."
+}
+
+test "of two restatements that are as far out, the earlier is named, and its leg can be right" {
+  var player = Player.on_ocean_12("115\r272, 449\rb282, 449\r" + "096\r425, 394\rb415, 394\r")
+  screen = player.press("119\r552, 342\rb552, 352\rqd")
+  expect screen.contains("Stopped 119 nm from the estuary,")
+  expect screen.contains("│ 10 nm from where you reckoned.")
+  expect screen.contains("Steered well on 3 of 3 legs.") and total_row(screen) == [720, 0, 0, 0, 0]
+  expect words_under_bars(screen) == "Leg 2 was restated 10 nm out."
+
+  studied = player.press("{down}\r")
+  expect studied.contains("Leg 2 of 3") and words_under_bars(studied) == "Exactly right."
 }
 
 // Every leg is reckoned exactly, so only a restatement can put the student out. Small slips often

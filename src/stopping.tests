@@ -78,6 +78,17 @@ test "a leg that's flown but not logged keeps its minutes and its verdict, and i
   expect player.press("{down}\r{down}").contains("Leg 1 of 1")
 }
 
+test "a leg that's not logged and had no course is listed, and isn't counted" {
+  var player = Player.on_ocean_12("111\r371, 382\r" + "tt100\rqd")
+  screen = player.press("")
+  expect screen.contains("Stopped 264 nm from the estuary,")
+  expect screen.contains("and 122 nm out when leg 2 began.")
+  expect screen.contains("Steered well on 0 of 1 leg.")
+  expect error_row(screen, 1) == [240, 0, 8, 114, 122] and screen.contains("│   2  240 not logged ")
+  expect total_row(screen) == [480, 0, 8, 114, 122]
+  expect steering_rows(player.press("s")) == ["1 111° 115° 111° no allowance", "2 - - 100° -"]
+}
+
 test "a flight that's stopped with land below isn't flawless" {
   var player = Player.on_ocean_12(well_steered.trim_suffix("664 298\r") + "qd")
   screen = player.press("")

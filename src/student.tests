@@ -1,7 +1,7 @@
-// Whole flights by a student who has only the screen and a calculator.
+// Whole flights by a student who has only the screen, and a calculator or README.md.
 import ./ocean
 import ./player { Player }
-import ./reading { numbers_after, shown_course }
+import ./reading { numbers_after, shown_course, words_under_bars }
 
 // Steers for the estuary as the screen gives it, or on the route's course when the screen says to.
 fn calculated_heading(screen: Str) -> Int {
@@ -60,4 +60,21 @@ test "a student with a calculator makes landfall on any ocean, from the screen a
 
   legs = player.app.flight.log.size
   expect screen.contains("Landfall") and screen.contains("Steered well on {legs} of {legs} legs.")
+}
+
+test "README.md's first flight lands, and is flawless" {
+  var player = Player.on_ocean_12()
+  for (heading, estimate) in [
+    ("115", "272, 449"),
+    ("096", "415, 394"),
+    ("119", "552, 342"),
+    ("119", "664, 298"),
+  ] {
+    expect player.press("{heading}\r").contains("Where do you reckon you are?")
+    _ = player.press("{estimate}\r")
+  }
+
+  screen = player.press("")
+  expect screen.contains("Landfall") and screen.contains("Steered well on 4 of 4 legs.")
+  expect words_under_bars(screen) == "Flawless. A godwit would follow you anywhere."
 }

@@ -117,6 +117,17 @@ test "a leg's steering is worked through, and s shows the same leg's reckoning" 
   expect player.press("s\r").contains("Steering on each leg")
 }
 
+test "while steering is studied, the help opens there, and r and n do nothing" {
+  var player = Player.on_ocean_12("115\r272, 449\r" + "096\r415, 394\r" + "qd")
+  studied = player.press("{down}\rs")
+  expect studied.contains("Leg 2 of 2") and studied.contains("Best heading 096°")
+
+  help = player.press("?")
+  expect help.contains("How to steer") and not help.contains("This leg")
+  expect player.press("q") == studied and not player.session.has_quit()
+  expect player.press("r") == studied and player.press("n") == studied
+}
+
 test "each verdict has its sentence, after how far off the heading was" {
   expect steering_study("115\r", 1).contains("2 knots from the right Best heading 115°")
   expect steering_study("115\r", 1).contains("Off by 0° Good: ")

@@ -1,5 +1,6 @@
 // What's typed is what's shown, and then flown or logged. form.tests has the form with no screen.
 import ./form { Field }
+import ./keyboard { pasted }
 import ./plane { Miles }
 import ./player { Player, keys_to_landfall, screen_after }
 import ./reading { row_after }
@@ -196,6 +197,11 @@ test "every character that isn't a command shows in its field, and Backspace era
     expect player.press("{Char(byte)}").contains("{title.pad_end(12)} 1{Char(byte)}_")
     expect player.press("\x7f") == screen
   }
+}
+
+test "pasted text is ignored" {
+  var player = Player.on_ocean_12("9")
+  expect player.press(pasted("12")).contains("Heading      9_")
 }
 
 test "an estimate can be typed with a comma and a space" {

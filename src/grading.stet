@@ -2,6 +2,9 @@
 import ./bird { Leg }
 import ./plane { Miles, leads_to }
 
+// The air run and the drift are each rounded, so exact work can miss a leg's answer by this much.
+pub const rounding_miles = 1
+
 // What the student seems to have done with the wind.
 pub type WindUse = allowed_for | left_out | reversed | speed_left_out
 

@@ -6,7 +6,7 @@ import ./bird { Leg }
 import ./chart
 import ./debrief
 import ./flight { Entry }
-import ./grading { Grade }
+import ./grading { Grade, rounding_miles }
 import ./ocean
 import ./plane { Miles }
 import ./steering { Steering, Verdict }
@@ -83,7 +83,7 @@ fn signed(miles: Int) -> Text {
 
 fn diagnosis(entry: Entry, grade: Grade) -> Text {
   // Exact work can miss by this much, and on a short leg that can look like a slip with the wind.
-  if 0 < grade.charges.total() <= debrief.rounding_miles { return "Within rounding." }
+  if 0 < grade.charges.total() <= rounding_miles { return "Within rounding." }
 
   leg = entry.leg
   reminder =

@@ -7,6 +7,7 @@ import ./chart
 import ./flight { Flight, Lookout }
 import ./form { Field, Form }
 import ./ocean { Island, Spell, Wind }
+import ./panels
 import ./plane { Miles }
 import ./styles
 import ./target { Aim }
@@ -17,7 +18,7 @@ const label_width = 12
 // Lays out the screen around the panel for the current stage.
 fn layout(flight: Flight, title: Str, draft: Miles?, children: fn()) {
   ui.row(height: :fill, () => {
-    ui.column(width: :fixed(39), () => {
+    ui.column(width: :fixed(panels.left_width), () => {
       ui.panel(title, padding: (1, 0), children)
       ui.panel("Log", height: :fill, padding: (1, 0), () => log(flight))
     })

@@ -1,6 +1,5 @@
 // The screen after a flight: both tracks, and where the error came from.
 import extra/term_ui as ui
-import extra/tui { Run }
 import ./advice
 import ./app { App }
 import ./bird { Leg }
@@ -8,15 +7,14 @@ import ./chart
 import ./flight { Flight, Outcome }
 import ./grading { Charges }
 import ./ocean
+import ./panels
 import ./restatement
 import ./styles
 import ./wording { degrees, right }
 
-const bar_width = 10
-
 pub fn show(edit app: App, outcome: Outcome) {
   ui.row(height: :fill, () => {
-    ui.column(width: :fixed(39), () => {
+    ui.column(width: :fixed(panels.left_width), () => {
       ui.panel(outcome.ending.title, padding: (1, 0), () => summary(app, outcome))
       if app.is_reviewing_steering {
         ui.panel(
@@ -41,20 +39,13 @@ pub fn show(edit app: App, outcome: Outcome) {
   })
 
   if ui.is_pressed(:enter, help: "study the leg") { app.is_studying = true }
-  switch_key(edit app)
+  panels.switch_key(edit app)
   if ui.is_pressed(:char('r'), help: "fly it again") {
     app = App { flight: app.flight.restarted() }
   }
 
   if ui.is_pressed(:char('n'), help: "next ocean") {
     app = App.new(ocean.invent(app.flight.ocean_number() +% 1))
-  }
-}
-
-pub fn switch_key(edit app: App) {
-  other = if app.is_reviewing_steering { "reckoning" } else { "steering" }
-  if ui.is_pressed(:char('s'), help: other) {
-    app.is_reviewing_steering = not app.is_reviewing_steering
   }
 }
 
@@ -77,7 +68,7 @@ fn summary(app: App, outcome: Outcome) {
   ui.label("Steered well on {good} of {verdicts.size.with_noun("leg", "legs")}.")
   if not app.is_reviewing_steering {
     ui.label("")
-    bars(flight.charges())
+    panels.bars(flight.charges())
     wrong = restatement.worst(flight.log, outcome.track)
     if wrong is some(worst) {
       ui.label("Leg {worst.leg} was restated {worst.miles} nm out.")
@@ -90,25 +81,6 @@ fn summary(app: App, outcome: Outcome) {
     ui.label("")
     ui.text(fault.text, style: styles.faint)
   }
-}
-
-pub fn bars(charges: Charges) {
-  bar("Forgotten wind", charges.wind, charges.total())
-  bar("Wrong direction", charges.direction, charges.total())
-  bar("Wrong distance", charges.distance, charges.total())
-}
-
-fn bar(name: Str, miles: Size, total: Int) {
-  filled = if miles == 0 { 0 } else { (bar_width * miles).ceil_div(total) }
-  ui.styled_text(
-    [
-      Run { text: name.pad_end(16) },
-      Run { text: "■".repeat(filled), style: styles.believed },
-      Run { text: "·".repeat(bar_width - filled), style: styles.faint },
-      Run { text: "{right(miles, 6)} nm", style: styles.strong },
-    ],
-    wraps: false,
-  )
 }
 
 fn legs(edit app: App, unlogged: Leg?) {

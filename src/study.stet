@@ -4,10 +4,10 @@ import extra/tui { Style }
 import ./app { App }
 import ./bird { Leg }
 import ./chart
-import ./debrief
 import ./flight { Entry }
 import ./grading { Grade, rounding_miles }
 import ./ocean
+import ./panels
 import ./plane { Miles }
 import ./steering { Steering, Verdict }
 import ./styles
@@ -32,14 +32,14 @@ pub fn show(edit app: App) {
     app.is_studying = false
   }
 
-  debrief.switch_key(edit app)
+  panels.switch_key(edit app)
 }
 
 fn reckoning_panels(title: Str, entry: Entry, grade: Grade) {
-  ui.panel(title, width: :fixed(39), padding: (1, 0), () => {
+  ui.panel(title, width: :fixed(panels.left_width), padding: (1, 0), () => {
     working(entry, grade)
     ui.label("")
-    debrief.bars(grade.charges)
+    panels.bars(grade.charges)
     ui.label("")
     ui.text(diagnosis(entry, grade))
   })
@@ -101,7 +101,7 @@ fn diagnosis(entry: Entry, grade: Grade) -> Text {
 }
 
 fn steering_panels(title: Str, leg: Leg, aim: Aim, graded: Steering?) {
-  ui.panel(title, width: :fixed(39), padding: (1, 0), () => {
+  ui.panel(title, width: :fixed(panels.left_width), padding: (1, 0), () => {
     ui.label("Target     {aim.target.name()}", style: styles.land)
     ui.label("Course     {wording.course(aim)}", style: styles.land)
     ui.label("Wind       {wording.wind(leg.wind)}", style: styles.wind)

@@ -158,7 +158,7 @@ test crosswind {
 
 // Returns the column of the picture's first cell that has this symbol.
 fn column_of(screen: Str, symbol: Char) -> Int {
-  found = screen.lines()[2..].filter_map(row => row.char_list()[39..].find(symbol))
+  found = screen.lines()[2..].filter_map(row => row.char_list()[panels.left_width..].find(symbol))
   found.first() else panic("{symbol} isn't in the picture")
 }
 

@@ -5,12 +5,14 @@ import ./ocean { Ocean }
 import ./plane { Bearing, Miles }
 import ./target { Aim, Target }
 
-pub table HelpPage | title: Str {
-  reckoning        | "How to reckon"
-  steering         | "How to steer"
+// The two skills. The help has a page on each, and the debrief reviews one at a time.
+pub type Topic = reckoning | steering
+
+pub fn Topic.other(self) -> Topic {
+  if self is :steering { :reckoning } else { :steering }
 }
 
-pub type Dialog = help(HelpPage) | confirm_quit
+pub type Dialog = help(Topic) | confirm_quit
 
 pub data App {
   flight: Flight,
@@ -24,8 +26,8 @@ pub data App {
   // The position in the log of the leg that's selected in the debrief.
   selected_leg: Size = 0,
   is_studying: Bool = false,
-  // Whether the debrief and the study screen show the steering, and not the reckoning.
-  is_reviewing_steering: Bool = false,
+  // What the debrief and the study screen show.
+  topic: Topic = :reckoning,
   dialog: Dialog? = none,
 }
 
@@ -150,7 +152,7 @@ pub fn App.stop_early(edit self) {
   // Nothing that was typed is flown, logged or restated.
   claim @flight.log == old @flight.log and @flight.headings() == (old @flight).headings()
   claim @flight.stage() is :over(Outcome { ending: :stopped, .. })
-  claim @dialog is none and not @is_studying and not @is_reviewing_steering
+  claim @dialog is none and not @is_studying and @topic is :reckoning
 
   // allow(slow-guard): the stage is checked once for a key
   @flight.stop()

@@ -16,7 +16,7 @@ pub fn show(edit app: App, outcome: Outcome) {
   ui.row(height: :fill, () => {
     ui.column(width: :fixed(panels.left_width), () => {
       ui.panel(outcome.ending.title, padding: (1, 0), () => summary(app, outcome))
-      if app.is_reviewing_steering {
+      if app.topic is :steering {
         ui.panel(
           "Steering on each leg",
           height: :fill,
@@ -66,7 +66,7 @@ fn summary(app: App, outcome: Outcome) {
   verdicts = flight.verdicts()
   good = verdicts.count(verdict => verdict is :good)
   ui.label("Steered well on {good} of {verdicts.size.with_noun("leg", "legs")}.")
-  if not app.is_reviewing_steering {
+  if app.topic is :reckoning {
     ui.label("")
     panels.bars(flight.charges())
     wrong = restatement.worst(flight.log, outcome.track)

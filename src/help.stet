@@ -1,12 +1,18 @@
 // Pages on how to reckon and how to steer, with tables that are good enough for mental arithmetic.
 import extra/term_ui as ui
 import extra/tui { Style }
+import ./app { Topic }
 import ./ocean { Wind }
 import ./plane
 import ./steering
 import ./styles
 import ./target { Aim }
 import ./wording { right }
+
+pub table title(page: Topic) -> Str {
+  :reckoning => "How to reckon"
+  :steering  => "How to steer"
+}
 
 const reckoning_method = """
   Type a heading, then where you reckon the leg ends. Positions are in

@@ -33,8 +33,6 @@ fn bar(name: Str, miles: Size, total: Int) {
 
 // The debrief and the study screen each show the reckoning or the steering.
 pub fn switch_key(edit app: App) {
-  other = if app.is_reviewing_steering { "reckoning" } else { "steering" }
-  if ui.is_pressed(:char('s'), help: other) {
-    app.is_reviewing_steering = not app.is_reviewing_steering
-  }
+  other = app.topic.other()
+  if ui.is_pressed(:char('s'), help: other.name) { app.topic = other }
 }

@@ -19,10 +19,10 @@ pub fn show(edit app: App) {
   entry = app.flight.log[index]
   title = "Leg {index + 1} of {count}"
   ui.row(height: :fill, () => {
-    if app.is_reviewing_steering {
-      steering_panels(title, entry.leg, app.flight.aims[index], app.flight.steering(index))
-    } else {
-      reckoning_panels(title, entry, app.flight.grade(index))
+    match app.topic {
+      :reckoning => reckoning_panels(title, entry, app.flight.grade(index))
+      :steering =>
+        steering_panels(title, entry.leg, app.flight.aims[index], app.flight.steering(index))
     }
   })
 

@@ -1,7 +1,7 @@
 // Chooses the screen for the flight's stage, and has the keys that work on all of them.
 import extra/term_ui as ui
 import extra/tui
-import ./app { App, HelpPage }
+import ./app { App, Topic }
 import ./bird { Bird }
 import ./cockpit
 import ./debrief
@@ -101,14 +101,12 @@ fn quit_dialog(edit app: App) {
   })
 }
 
-fn first_page(app: App) -> HelpPage {
-  is_steering = match app.flight.stage() {
-    :steering(_) => not app.is_restating()
-    :reckoning(..) | :sighting(..) => false
-    :over(_) => app.is_reviewing_steering
+fn first_page(app: App) -> Topic {
+  match app.flight.stage() {
+    :steering(_) if not app.is_restating() => :steering
+    :steering(_) | :reckoning(..) | :sighting(..) => :reckoning
+    :over(_) => app.topic
   }
-
-  if is_steering { :steering } else { :reckoning }
 }
 
 // At a sighting, the next leg's wind hasn't been stated yet.
@@ -120,16 +118,15 @@ fn present_leg(app: App) -> (Aim, Wind)? {
   }
 }
 
-fn help_dialog(edit app: App, page: HelpPage) {
-  ui.dialog("help", page.title, width: :fixed(74), () => {
+fn help_dialog(edit app: App, page: Topic) {
+  ui.dialog("help", help.title(page), width: :fixed(74), () => {
     match page {
       :reckoning => help.reckoning_page()
       :steering => help.steering_page(present_leg(app))
     }
 
-    other: HelpPage = if page is :steering { :reckoning } else { :steering }
     if ui.is_pressed(:left, help: "turn the page") or ui.is_pressed(:right, help: "turn the page") {
-      app.dialog = :help(other)
+      app.dialog = :help(page.other())
     }
 
     if ui.is_pressed(:escape, help: "close") { app.dialog = none }

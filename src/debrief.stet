@@ -65,7 +65,7 @@ fn reckoning_summary(flight: Flight, track: [Miles]) {
   panels.bars(flight.charges())
   wrong = restatement.worst(flight.log, track)
   if wrong is some(worst) {
-    ui.label("Leg {worst.leg} was restated {worst.miles} nm out.")
+    ui.label("Leg {worst.leg + 1} was restated {worst.miles} nm out.")
   }
 
   if advice.on_reckoning(flight, wrong) is some(given) { ui.text(given.text, style: styles.faint) }

@@ -1,9 +1,31 @@
 // Which restatements are wrong, and how the debrief names one. restating.tests has the key b.
+import ./bird { Leg }
 import ./keyboard { down }
 import ./ocean
 import ./player { Player, on_ocean_12 }
 import ./reading { total_row, words_under_bars }
-import ./samples { Slip, at }
+import ./samples { Slip, at, calm }
+
+// The second leg really begins at (0, 0). Both positions are this many miles east of that.
+fn miles_out(estimate: Int, restated: Int?) -> Int? {
+  leg = Leg { heading: 0, wind: calm, minutes: 120 }
+  entry = Entry {
+    leg,
+    from: at(0, -60),
+    estimate: at(estimate, 0),
+    restated: restated.map(east => at(east, 0)),
+  }
+
+  wrong_miles([entry], [at(0, -60), at(0, 0)], 1)
+}
+
+test miles_out {
+  5, none => none
+  0, 1    => none
+  0, 2    => 2
+  5, -5   => none
+  5, -6   => 6
+}
 
 fn closing_words(keys: Str) -> Text { words_under_bars(on_ocean_12(keys)) }
 

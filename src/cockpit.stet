@@ -6,12 +6,13 @@ import ./bird { Leg }
 import ./chart
 import ./flight { Flight, Lookout }
 import ./form { Field, Form }
+import ./log
 import ./ocean { Island, Spell, Wind }
 import ./panels
 import ./plane { Miles }
 import ./styles
 import ./target { Aim }
-import ./wording { right }
+import ./wording
 
 const label_width = 12
 
@@ -20,7 +21,7 @@ fn layout(flight: Flight, title: Str, draft: Miles?, children: fn()) {
   ui.row(height: :fill, () => {
     ui.column(width: :fixed(panels.left_width), () => {
       ui.panel(title, padding: (1, 0), children)
-      ui.panel("Log", height: :fill, padding: (1, 0), () => log(flight))
+      ui.panel("Log", height: :fill, padding: (1, 0), () => log.show(flight))
     })
 
     ui.panel("Chart, by your reckoning ◆", width: :fill, () => {
@@ -186,30 +187,3 @@ pub fn type_into(edit form: Form, event: tui.Event) -> Bool {
   form.type_char(character)
   true
 }
-
-fn log(flight: Flight) {
-  ui.label("leg  hdg   wind  min  east north", style: styles.faint)
-  ui.scroll_list("log", flight.log.size, follows_end: true, takes_focus: false, index => {
-    entry = flight.log[index]
-    leg = entry.leg
-    wind = "{leg.wind.from.zero_pad(3)}/{leg.wind.knots.zero_pad(2)}"
-    ui.label(
-      "{right(index + 1, 3)}  {leg.heading.zero_pad(3)} {wind} {right(leg.minutes, 4)}{columns(entry.estimate)}"
-    )
-    if entry.fix is some(fix) {
-      ui.label("     fix from island{columns(fix)}", style: styles.land)
-    }
-
-    if entry.restated is some(position) {
-      ui.label("     restated       {columns(position)}", style: styles.believed)
-    }
-  })
-
-  // The list stops following its end once the student has scrolled up.
-  lines = flight.log.size
-    + flight.log.count(entry => entry.fix is not none)
-    + flight.log.count(entry => entry.restated is not none)
-  if ui.has_changed("log lines", "{lines}") { ui.scroll_to("log", flight.log.size) }
-}
-
-fn columns(position: Miles) -> Text { right(position.east, 6) + right(position.north, 6) }

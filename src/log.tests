@@ -1,4 +1,3 @@
-// How the cockpit's log scrolls.
 import ./keyboard { escape, page_down, page_up }
 import ./ocean { Spell }
 import ./player { Player }

@@ -14,8 +14,8 @@ pub fn Topic.other(self) -> Topic {
 
 pub type Dialog = help(Topic) | confirm_quit
 
-pub data App {
-  flight: Flight,
+// What the student is entering. It means something only during the flight.
+pub data Input {
   form: Form = Form.for_heading(),
   // While `form` takes a restatement, this is the form for the question that it interrupted.
   interrupted: Form? = none,
@@ -23,37 +23,46 @@ pub data App {
   target: Target = :estuary,
   // Why the last key was refused, if it was.
   refusal: Refusal? = none,
-  // The position in the log of the leg that's selected in the debrief.
+}
+
+// What the debrief and the study screen show. It means something only once the flight is over.
+pub data Review {
+  topic: Topic = :reckoning,
+  // The selected leg's position in the log.
   selected_leg: Size = 0,
   is_studying: Bool = false,
-  // What the debrief and the study screen show.
-  topic: Topic = :reckoning,
+}
+
+pub data App {
+  flight: Flight,
+  input: Input = Input {},
+  review: Review = Review {},
   dialog: Dialog? = none,
 }
 
 pub fn App.new(take sea: Ocean) -> App { App { flight: Flight.new(sea) } }
 
-pub fn App.is_restating(self) -> Bool { @interrupted is not none }
+pub fn App.is_restating(self) -> Bool { @input.interrupted is not none }
 
 // The present leg's target and course, which are settled once its heading is flown.
 pub fn App.aim(self) -> Aim {
   if @flight.aims.get(@flight.log.size) is some(flown) { return flown }
-  @target.aim(@flight.chart(), @flight.belief())
+  @input.target.aim(@flight.chart(), @flight.belief())
 }
 
 pub fn App.next_target(edit self) {
   // The flight is left alone, and so is what was typed.
-  claim self == App { ..old self, target: @target }
+  claim self == App { ..old self, input: Input { ..old @input, target: @input.target } }
 
-  @target = @target.next(@flight.chart())
+  @input.target = @input.target.next(@flight.chart())
 }
 
 // Unless it's taking a restatement, the form asks for a heading while the flight is steering, and
 // for an estimate while it's reckoning, so its answer is the one that the flight is waiting for.
 pub fn App.enter(edit self) {
   // A heading that's typed is the one that's flown, and an estimate is logged as it was typed.
-  spec typed = old @form
-  spec was_restating = old @interrupted is not none
+  spec typed = old @input.form
+  spec was_restating = old @input.interrupted is not none
   claim every heading: Bearing {
     if typed.offers_heading(heading) and not typed.has_decimal_mark() {
       @flight.headings() == (old @flight).headings() + [heading] and @flight.log == old @flight.log
@@ -63,7 +72,7 @@ pub fn App.enter(edit self) {
   // The leg keeps the target and the course that the screen had, and the next begins afresh.
   claim every heading: Bearing {
     if typed.offers_heading(heading) and not typed.has_decimal_mark() {
-      @flight.aims == old @flight.aims + [(old self).aim()] and @target is :estuary
+      @flight.aims == old @flight.aims + [(old self).aim()] and @input.target is :estuary
     }
   }
 
@@ -81,8 +90,8 @@ pub fn App.enter(edit self) {
       @flight.belief() == position
         and @flight.log.size == (old @flight.log).size
         and @flight.headings() == (old @flight).headings()
-        and some(@form) == old @interrupted
-        and @interrupted is none
+        and some(@input.form) == old @input.interrupted
+        and @input.interrupted is none
     }
   }
 
@@ -90,24 +99,24 @@ pub fn App.enter(edit self) {
   claim @flight == old @flight
     or (any heading: Bearing { typed.offers_heading(heading) })
     or (any estimate: Miles { typed.offers_estimate(estimate) })
-  claim if typed.has_decimal_mark() { @flight == old @flight and @form == typed }
+  claim if typed.has_decimal_mark() { @flight == old @flight and @input.form == typed }
 
   // No digit is left over to become part of the next number.
   claim @flight == old @flight
-    or (was_restating and some(@form) == old @interrupted)
-    or every field: Field { @form.text(field).is_empty() }
+    or (was_restating and some(@input.form) == old @input.interrupted)
+    or every field: Field { @input.form.text(field).is_empty() }
 
-  answer = @form.enter() catch refusal {
-    @refusal = refusal
+  answer = @input.form.enter() catch refusal {
+    @input.refusal = refusal
     return
   }
 
   match answer {
     :heading(heading) => {
       // allow(slow-guard): the stage is checked once for a key
-      @flight.steer(heading, @target)
-      @target = :estuary
-      @form = Form.for_estimate()
+      @flight.steer(heading, @input.target)
+      @input.target = :estuary
+      @input.form = Form.for_estimate()
     }
     :estimate(position) if @is_restating() => {
       // allow(slow-guard): the stage is checked once for a key
@@ -117,7 +126,7 @@ pub fn App.enter(edit self) {
     :estimate(position) => {
       // allow(slow-guard): the stage is checked once for a key
       @flight.log_estimate(position)
-      @form = Form.for_heading()
+      @input.form = Form.for_heading()
     }
     :unfinished => {}
   }
@@ -126,25 +135,27 @@ pub fn App.enter(edit self) {
 pub fn App.retype_estimate(edit self) {
   // allow(slow-guard): the stage is checked once for a key
   @flight.retract_estimate()
-  @target = :estuary
-  @form = Form.for_estimate()
+  @input.target = :estuary
+  @input.form = Form.for_estimate()
 }
 
 pub fn App.start_restating(edit self) {
   require not @is_restating()
 
   // The fields open empty, and what was typed for the question is kept.
-  claim @flight == old @flight and @interrupted == some(old @form)
-  claim @form.focus is :east and every field: Field { @form.text(field).is_empty() }
+  claim @flight == old @flight and @input.interrupted == some(old @input.form)
+  claim @input.form.focus is :east and every field: Field { @input.form.text(field).is_empty() }
 
-  @interrupted = replace(edit @form, Form.for_estimate())
+  @input.interrupted = replace(edit @input.form, Form.for_estimate())
 }
 
 // Goes back to the question, with whatever had been typed there.
 pub fn App.stop_restating(edit self) {
-  claim @flight == old @flight and some(@form) == old @interrupted and @interrupted is none
+  claim @flight == old @flight
+    and some(@input.form) == old @input.interrupted
+    and @input.interrupted is none
 
-  @form = @interrupted.take() else panic("a question was interrupted")
+  @input.form = @input.interrupted.take() else panic("a question was interrupted")
 }
 
 // Ends the flight, and opens its debrief on the reckoning. Whatever was being typed is dropped.
@@ -152,7 +163,7 @@ pub fn App.stop_early(edit self) {
   // Nothing that was typed is flown, logged or restated.
   claim @flight.log == old @flight.log and @flight.headings() == (old @flight).headings()
   claim @flight.stage() is :over(Outcome { ending: :stopped, .. })
-  claim @dialog is none and not @is_studying and @topic is :reckoning
+  claim @dialog is none and not @review.is_studying and @review.topic is :reckoning
 
   // allow(slow-guard): the stage is checked once for a key
   @flight.stop()

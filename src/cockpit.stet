@@ -38,7 +38,7 @@ pub fn steering(edit app: App, spell: Spell) {
 
   layout(app.flight, "Leg {app.flight.log.size + 1}", none, () => {
     briefing(app, spell.wind, spell.minutes)
-    field(app.form, :heading)
+    field(app.input.form, :heading)
     ui.label("")
     ui.label("")
     prompt(app, steering_hint(app.aim()))
@@ -65,11 +65,11 @@ fn steering_hint(aim: Aim) -> Text {
 }
 
 pub fn reckoning(edit app: App, leg: Leg, lookout: Lookout) {
-  layout(app.flight, "Leg {app.flight.log.size + 1}", app.form.estimate(), () => {
+  layout(app.flight, "Leg {app.flight.log.size + 1}", app.input.form.estimate(), () => {
     briefing(app, leg.wind, leg.minutes)
     fact("Heading", wording.degrees(leg.heading))
-    field(app.form, :east)
-    field(app.form, :north)
+    field(app.input.form, :east)
+    field(app.input.form, :north)
     prompt(app, question(lookout, leg.minutes))
   })
 
@@ -97,11 +97,11 @@ fn restate_key(edit app: App) {
 }
 
 pub fn restating(edit app: App, wind: Wind, minutes: Int) {
-  layout(app.flight, "Leg {app.flight.log.size + 1}", app.form.estimate(), () => {
+  layout(app.flight, "Leg {app.flight.log.size + 1}", app.input.form.estimate(), () => {
     briefing(app, wind, minutes)
     ui.label("Restate where this leg begins:", style: styles.believed)
-    field(app.form, :east)
-    field(app.form, :north)
+    field(app.input.form, :east)
+    field(app.input.form, :north)
     prompt(app, "It's free, and this leg is graded\nfrom there. Earlier charges stand.")
   })
 
@@ -155,7 +155,7 @@ fn field(form: Form, which: Field) {
 
 fn prompt(app: App, text: Str) {
   ui.column(height: :fixed(2), () => {
-    if app.refusal is some(refusal) {
+    if app.input.refusal is some(refusal) {
       ui.text(refusal.message, style: styles.warning)
     } else {
       ui.text(text)
@@ -168,9 +168,9 @@ fn form_keys(edit app: App, enter_help: Str) {
   claim before App.enter(_) { last ui.is_pressed(key) returned true and key == :enter }
 
   // Some terminals send Backspace as Ctrl-H.
-  if ui.is_pressed(:backspace) or ui.is_pressed(:char('h'), mods: :ctrl) { app.form.erase() }
+  if ui.is_pressed(:backspace) or ui.is_pressed(:char('h'), mods: :ctrl) { app.input.form.erase() }
   for key in [tui.Key.tab, :up, :down] {
-    if ui.is_pressed(key) { app.form.switch_field() }
+    if ui.is_pressed(key) { app.input.form.switch_field() }
   }
 
   if ui.is_pressed(:enter, help: enter_help) { app.enter() }

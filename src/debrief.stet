@@ -15,8 +15,12 @@ import ./styles
 pub fn show(edit app: App, outcome: Outcome) {
   ui.row(height: :fill, () => {
     ui.column(width: :fixed(panels.left_width), () => {
-      ui.panel(outcome.ending.title, padding: (1, 0), () => summary(app.flight, outcome, app.topic))
-      leg_table.show(edit app, outcome.unlogged)
+      ui.panel(
+        outcome.ending.title,
+        padding: (1, 0),
+        () => summary(app.flight, outcome, app.review.topic),
+      )
+      leg_table.show(app.flight, outcome.unlogged, edit app.review)
     })
 
     ui.panel("Chart", width: :fill, () => {
@@ -24,8 +28,8 @@ pub fn show(edit app: App, outcome: Outcome) {
     })
   })
 
-  if ui.is_pressed(:enter, help: "study the leg") { app.is_studying = true }
-  panels.switch_key(edit app)
+  if ui.is_pressed(:enter, help: "study the leg") { app.review.is_studying = true }
+  panels.switch_key(edit app.review)
   if ui.is_pressed(:char('r'), help: "fly it again") {
     app = App { flight: app.flight.restarted() }
   }

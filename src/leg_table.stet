@@ -1,6 +1,6 @@
 // The debrief's table, which has a row for each leg that was flown.
 import extra/term_ui as ui
-import ./app { App, Topic }
+import ./app { Review, Topic }
 import ./bird { Leg }
 import ./flight { Flight }
 import ./grading { Charges }
@@ -17,21 +17,18 @@ table column_names(topic: Topic) -> Str {
   :steering  => "leg course best yours verdict"
 }
 
-pub fn show(edit app: App, unlogged: Leg?) {
-  topic = app.topic
+pub fn show(flight: Flight, unlogged: Leg?, edit review: Review) {
+  topic = review.topic
   ui.panel(title(topic), height: :fill, padding: (1, 0), () => {
     ui.label(column_names(topic), style: styles.faint)
-    app.selected_leg = ui.list("legs", app.flight.log.size, app.selected_leg, index => {
-      logged_row(topic, app.flight, index)
+    review.selected_leg = ui.list("legs", flight.log.size, review.selected_leg, index => {
+      logged_row(topic, flight, index)
     })
 
     // It's outside the list, since it can't be studied.
-    if unlogged is some(leg) { unlogged_row(topic, app.flight, leg) }
+    if unlogged is some(leg) { unlogged_row(topic, flight, leg) }
     if topic is :reckoning {
-      ui.label(
-        error_cells("all", app.flight.minutes_flown(), app.flight.charges()),
-        style: styles.strong,
-      )
+      ui.label(error_cells("all", flight.minutes_flown(), flight.charges()), style: styles.strong)
     }
   })
 }

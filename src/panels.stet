@@ -1,7 +1,7 @@
 // What the screens have in common.
 import extra/term_ui as ui
 import extra/tui { Run }
-import ./app { App }
+import ./app { Review }
 import ./grading { Charges }
 import ./styles
 import ./wording { right }
@@ -32,7 +32,7 @@ fn bar(name: Str, miles: Size, total: Int) {
 }
 
 // The debrief and the study screen each show the reckoning or the steering.
-pub fn switch_key(edit app: App) {
-  other = app.topic.other()
-  if ui.is_pressed(:char('s'), help: other.name) { app.topic = other }
+pub fn switch_key(edit review: Review) {
+  other = review.topic.other()
+  if ui.is_pressed(:char('s'), help: other.name) { review.topic = other }
 }

@@ -99,8 +99,8 @@ test "a restatement is typed, refused and accepted as an estimate is" (choices: 
     logged = estimating.app.flight.log.get(1)?.estimate
     expect restating.app.flight.log[0].restated == logged
     if logged is not none { return }
-    expect restating.app.form == estimating.app.form
-    expect restating.app.refusal == estimating.app.refusal
+    expect restating.app.input.form == estimating.app.input.form
+    expect restating.app.input.refusal == estimating.app.input.refusal
   }
 }
 
@@ -112,7 +112,7 @@ fn Player.restate(edit self, position: Miles) {
   before = copy @app
   _ = @press("b{position.east}, {position.north}\r")
   flight = @app.flight
-  expect flight.belief() == position and @app.form == before.form
+  expect flight.belief() == position and @app.input.form == before.input.form
   expect flight.stage() == before.flight.stage()
   expect flight.minutes_left() == before.flight.minutes_left()
   for index in 0..flight.log.size { expect flight.grade(index) == before.flight.grade(index) }

@@ -1,10 +1,10 @@
 // One leg of a finished flight, with its reckoning or its steering worked through beside a picture.
 import extra/term_ui as ui
 import extra/tui { Style }
-import ./app { App }
+import ./app { Review }
 import ./bird { Leg }
 import ./chart
-import ./flight { Entry }
+import ./flight { Entry, Flight }
 import ./grading { Grade, rounding_miles }
 import ./ocean
 import ./panels
@@ -14,25 +14,24 @@ import ./styles
 import ./target { Aim }
 import ./wording { degrees, right }
 
-pub fn show(edit app: App) {
-  (index, count) = (app.selected_leg, app.flight.log.size)
-  entry = app.flight.log[index]
+pub fn show(flight: Flight, edit review: Review) {
+  (index, count) = (review.selected_leg, flight.log.size)
+  entry = flight.log[index]
   title = "Leg {index + 1} of {count}"
   ui.row(height: :fill, () => {
-    match app.topic {
-      :reckoning => reckoning_panels(title, entry, app.flight.grade(index))
-      :steering =>
-        steering_panels(title, entry.leg, app.flight.aims[index], app.flight.steering(index))
+    match review.topic {
+      :reckoning => reckoning_panels(title, entry, flight.grade(index))
+      :steering => steering_panels(title, entry.leg, flight.aims[index], flight.steering(index))
     }
   })
 
-  if ui.is_pressed(:up, help: "earlier leg") and index > 0 { app.selected_leg -= 1 }
-  if ui.is_pressed(:down, help: "later leg") and index + 1 < count { app.selected_leg += 1 }
+  if ui.is_pressed(:up, help: "earlier leg") and index > 0 { review.selected_leg -= 1 }
+  if ui.is_pressed(:down, help: "later leg") and index + 1 < count { review.selected_leg += 1 }
   if ui.is_pressed(:enter, help: "whole flight") or ui.is_pressed(:escape) {
-    app.is_studying = false
+    review.is_studying = false
   }
 
-  panels.switch_key(edit app)
+  panels.switch_key(edit review)
 }
 
 fn reckoning_panels(title: Str, entry: Entry, grade: Grade) {

@@ -60,9 +60,9 @@ test "no number with a point is flown or logged, and erasing the point leaves it
   _ = player.press("{before}{sign}{typed(whole)}")
   unpointed = player.app
   _ = player.press(".{typed(fraction)}{tab}")
-  pointed = player.app.form
+  pointed = player.app.input.form
   screen = player.press("\r\r")
-  expect player.app.flight == unpointed.flight and player.app.form == pointed
+  expect player.app.flight == unpointed.flight and player.app.input.form == pointed
   expect screen.contains("Type a whole number.")
 
   expect screen.contains(" {sign}{typed(whole)}.{typed(fraction)}")
@@ -108,7 +108,7 @@ test "whatever is typed, the estimate on the screen is the one that's logged" (
 ) {
   var player = Player.new(samples.strait())
   screen = player.press("0\r" + (east_keys + [:tab] + north_keys).map(key => key.text()).join(""))
-  _ = player.press(if player.app.form.focus is :east { "\r\r" } else { "\r" })
+  _ = player.press(if player.app.input.form.focus is :east { "\r\r" } else { "\r" })
   logged = player.app.flight.log.map(entry => entry.estimate)
   if (shown(screen, :east).to_int(), shown(screen, :north).to_int()) is (some(east), some(north))
       and max(east.abs(), north.abs()) <= 9999 {
@@ -171,7 +171,7 @@ test "the heading that's flown is the one that the keys spell, or none is" (typi
   if keys.trim().to_int() is some(degrees) and 0 <= degrees <= 360 {
     expect player.app.flight.stage() is :reckoning(leg, _) and leg.heading == degrees % 360
   } else {
-    expect player.app.flight.minutes_flown() == 0 and player.app.refusal is not none
+    expect player.app.flight.minutes_flown() == 0 and player.app.input.refusal is not none
   }
 }
 
@@ -184,7 +184,7 @@ test "the miles that are logged are the ones that the keys spell, or none are" (
   if keys.trim().to_int() is some(miles) and -9999 <= miles <= 9999 {
     expect logged == [if is_east { samples.at(miles, 7) } else { samples.at(7, miles) }]
   } else {
-    expect logged.is_empty() and player.app.refusal is not none
+    expect logged.is_empty() and player.app.input.refusal is not none
   }
 }
 
@@ -219,8 +219,8 @@ test "an estimate's fields read in the order that it was typed" (choices: Choice
   keys = choices.map(choice => ["1", "2", "3", "-", ",", " "][choice % 6]).join("")
   var player = Player.new(samples.strait())
   _ = player.press("0\r{keys}")
-  (east, north) = (player.app.form.text(:east), player.app.form.text(:north))
-  if player.app.form.focus is :east {
+  (east, north) = (player.app.input.form.text(:east), player.app.input.form.text(:north))
+  if player.app.input.form.focus is :east {
     expect keys == east and north.is_empty()
   } else {
     // The space that led on is the first after something was typed.

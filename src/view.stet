@@ -44,10 +44,10 @@ pub fn show(edit app: App) {
 
   // Those two screens are shown only once the flight is over.
   claim before debrief.show(shown, _) { shown.flight.stage() is :over(_) }
-  claim before study.show(shown) { shown.flight.stage() is :over(_) }
+  claim before study.show(shown, _) { shown.stage() is :over(_) }
 
   ui.intercept_keys(_ => {
-    app.refusal = none
+    app.input.refusal = none
     false
   })
 
@@ -58,7 +58,7 @@ pub fn show(edit app: App) {
     :steering(spell) => cockpit.steering(edit app, spell)
     :reckoning(leg, lookout) => cockpit.reckoning(edit app, leg, lookout)
     :sighting(island, position) => cockpit.sighting(edit app, island, position)
-    :over(_) if app.is_studying => study.show(edit app)
+    :over(_) if app.review.is_studying => study.show(app.flight, edit app.review)
     :over(outcome) => debrief.show(edit app, outcome)
   }
 
@@ -67,7 +67,7 @@ pub fn show(edit app: App) {
 
   // The form takes any character, so it has to come after the commands.
   if app.flight.stage() is :steering(_) | :reckoning(..) {
-    ui.on_event(event => cockpit.type_into(edit app.form, event))
+    ui.on_event(event => cockpit.type_into(edit app.input.form, event))
   }
 
   ui.key_help()
@@ -105,7 +105,7 @@ fn first_page(app: App) -> Topic {
   match app.flight.stage() {
     :steering(_) if not app.is_restating() => :steering
     :steering(_) | :reckoning(..) | :sighting(..) => :reckoning
-    :over(_) => app.topic
+    :over(_) => app.review.topic
   }
 }
 

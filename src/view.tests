@@ -49,7 +49,7 @@ test "no keys break the screen, at any stage or size" (
   for choice in choices {
     _ = player.press(strokes[choice % strokes.size])
     app = player.app
-    expect (app.form.focus is :heading)
+    expect (app.input.form.focus is :heading)
       == (app.flight.stage() is not :reckoning(..) and not app.is_restating())
     if app.is_restating() { expect app.flight.can_restate() }
   }

@@ -121,7 +121,7 @@ pub fn App.enter(edit self) {
     :estimate(position) if @is_restating() => {
       // allow(slow-guard): the stage is checked once for a key
       @flight.restate(position)
-      @stop_restating()
+      @close_restatement()
     }
     :estimate(position) => {
       // allow(slow-guard): the stage is checked once for a key
@@ -139,7 +139,7 @@ pub fn App.retype_estimate(edit self) {
   @input.form = Form.for_estimate()
 }
 
-pub fn App.start_restating(edit self) {
+pub fn App.open_restatement(edit self) {
   require not @is_restating()
 
   // The fields open empty, and what was typed for the question is kept.
@@ -150,7 +150,7 @@ pub fn App.start_restating(edit self) {
 }
 
 // Goes back to the question, with whatever had been typed there.
-pub fn App.stop_restating(edit self) {
+pub fn App.close_restatement(edit self) {
   claim @flight == old @flight
     and some(@input.form) == old @input.interrupted
     and @input.interrupted is none

@@ -87,12 +87,12 @@ fn question(lookout: Lookout, minutes: Int) -> Text {
 
 fn restate_key(edit app: App) {
   // A restatement is opened only when the student asks, and only where one is allowed.
-  claim before App.start_restating(asked) {
+  claim before App.open_restatement(asked) {
     asked.flight.can_restate() and last ui.is_pressed(key) returned true and key == :char('b')
   }
 
   if app.flight.can_restate() and ui.is_pressed(:char('b'), help: "restate leg start") {
-    app.start_restating()
+    app.open_restatement()
   }
 }
 
@@ -106,7 +106,7 @@ pub fn restating(edit app: App, wind: Wind, minutes: Int) {
   })
 
   form_keys(edit app, "restate")
-  if ui.is_pressed(:escape, help: "cancel") { app.stop_restating() }
+  if ui.is_pressed(:escape, help: "cancel") { app.close_restatement() }
 }
 
 pub fn sighting(edit app: App, island: Island, position: Miles) {

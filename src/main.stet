@@ -22,7 +22,7 @@ claim never uses Flight.restate except [App.enter]
 // These are reached only through the functions whose claims say which key does each.
 claim never uses App.enter except [cockpit.form_keys]
 claim never uses Form.type_char except [cockpit.type_into]
-claim never uses App.start_restating except [cockpit.restate_key]
+claim never uses App.open_restatement except [cockpit.restate_key]
 claim never uses App.retype_estimate except [cockpit.steering]
 claim never uses Flight.retract_estimate except [App.retype_estimate]
 claim never uses Flight.stop except [App.stop_early]

@@ -64,20 +64,20 @@ pub fn App.enter(edit self) {
   spec typed = old @input.form
   spec was_restating = old @input.interrupted is not none
   claim every heading: Bearing {
-    if typed.offers_heading(heading) and not typed.has_decimal_mark() {
+    if typed.offers_heading(heading) {
       @flight.headings() == (old @flight).headings() + [heading] and @flight.log == old @flight.log
     }
   }
 
   // The leg keeps the target and the course that the screen had, and the next begins afresh.
   claim every heading: Bearing {
-    if typed.offers_heading(heading) and not typed.has_decimal_mark() {
+    if typed.offers_heading(heading) {
       @flight.aims == old @flight.aims + [(old self).aim()] and @input.target is :estuary
     }
   }
 
   claim every estimate: Miles {
-    if typed.offers_estimate(estimate) and not typed.has_decimal_mark() and not was_restating {
+    if typed.offers_estimate(estimate) and not was_restating {
       @flight.log.size == (old @flight.log).size + 1
         and @flight.log.last()?.estimate == estimate
         and @flight.headings() == (old @flight).headings()
@@ -86,7 +86,7 @@ pub fn App.enter(edit self) {
 
   // A restatement is taken as it was typed, in place of being logged, and the question comes back.
   claim every position: Miles {
-    if typed.offers_estimate(position) and not typed.has_decimal_mark() and was_restating {
+    if typed.offers_estimate(position) and was_restating {
       @flight.belief() == position
         and @flight.log.size == (old @flight.log).size
         and @flight.headings() == (old @flight).headings()

@@ -108,9 +108,11 @@ pub fn Form.estimate(self) -> Miles? {
 
 pub type Answer = heading(Bearing) | estimate(Miles) | unfinished
 
-// What the form offers, by the numbers that its fields spell in decimal.
+// What the form offers, by the numbers that its fields spell in decimal. It offers nothing while
+// any field has a point or a comma.
 pub spec fn Form.offers_heading(self, heading: Int) -> Bool {
   @focus is :heading
+    and not @has_decimal_mark()
     and parsed_int(@text(:heading).trim()) is some(degrees)
     and 0 <= degrees <= 360
     and heading == degrees % 360
@@ -118,6 +120,7 @@ pub spec fn Form.offers_heading(self, heading: Int) -> Bool {
 
 pub spec fn Form.offers_estimate(self, estimate: Miles) -> Bool {
   @focus is :north
+    and not @has_decimal_mark()
     and parsed_int(@text(:east).trim()) == estimate.east
     and parsed_int(@text(:north).trim()) == estimate.north
     and estimate.east.abs() <= 9999
@@ -144,15 +147,11 @@ pub fn Form.enter(edit self) -> Answer {
 
   // No whole number that's in range is refused.
   claim every heading: Bearing {
-    if (old self).offers_heading(heading) and not (old self).has_decimal_mark() {
-      succeeds and result == :heading(heading)
-    }
+    if (old self).offers_heading(heading) { succeeds and result == :heading(heading) }
   }
 
   claim every estimate: Miles {
-    if (old self).offers_estimate(estimate) and not (old self).has_decimal_mark() {
-      succeeds and result == :estimate(estimate)
-    }
+    if (old self).offers_estimate(estimate) { succeeds and result == :estimate(estimate) }
   }
 
   claim @typed == old @typed

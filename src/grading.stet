@@ -8,6 +8,9 @@ pub const rounding_miles = 1
 // What the student seems to have done with the wind.
 pub type WindUse = allowed_for | left_out | reversed | speed_left_out
 
+// Of two slips that explain as much of a miss, the earlier in this list is named.
+const wind_slips: [WindUse; 3] = [:left_out, :reversed, :speed_left_out]
+
 // An error in miles, by its cause.
 pub data Charges { wind: Size = 0, direction: Size = 0, distance: Size = 0 }
 
@@ -47,7 +50,11 @@ pub fn grade(leg: Leg, from: Miles, estimate: Miles) -> Grade {
   spec beyond_air_run = estimate.minus(from).minus(leg.air_run())
   spec if_left_out = beyond_air_run.length()
   spec if_reversed = beyond_air_run.plus(leg.drift()).length()
-  spec if_speed_left_out = estimate.minus(from).minus(run_at_airspeed(leg)).length()
+  spec if_speed_left_out = match run_at_airspeed(leg) {
+    some(run) => estimate.minus(from).minus(run).length()
+    none => miss
+  }
+
   spec saved = miss - min(min(if_left_out, if_reversed), if_speed_left_out)
   claim result.charges.wind == if 2 * saved >= miss { saved } else { 0 }
 
@@ -69,16 +76,15 @@ pub fn grade(leg: Leg, from: Miles, estimate: Miles) -> Grade {
   claim if leg.drift() == plane.nowhere { result.charges.wind == 0 }
 
   // Distance gets its share of what the wind leaves, to the nearest mile.
-  claim is_fair_split(result.charges, estimate.minus(from), run_with(leg, result.wind_use))
+  claim run_with(leg, result.wind_use) is some(intended)
+    and is_fair_split(result.charges, estimate.minus(from), intended)
 
   answer = from.plus(leg.ground_run())
   error = estimate.minus(answer)
   reckoned = estimate.minus(from)
-  wind_use = guess_wind_use(leg, reckoned)
+  Guess { wind_use, intended, rest } = guess_wind_use(leg, reckoned)
 
   // The wind is charged with the miles that getting it right would have saved.
-  intended = run_with(leg, wind_use)
-  rest = reckoned.minus(intended).length()
   distance = distance_share(rest, reckoned, intended)
   charges = Charges { wind: error.length() - rest, direction: rest - distance, distance }
   Grade { answer, error, wind_use, charges }
@@ -103,11 +109,12 @@ spec fn share_reaches(halves: Int, miles: Int, reckoned: Miles, intended: Miles)
   left >= 0 and left * left >= 16 * miles * miles * a_squared * b_squared
 }
 
-fn run_with(leg: Leg, wind_use: WindUse) -> Miles {
+// Returns the run of a student who does this with the wind, if that can be done on this leg.
+fn run_with(leg: Leg, wind_use: WindUse) -> Miles? {
   claim match wind_use {
     :allowed_for => result == leg.ground_run()
     :left_out => result == leg.air_run()
-    :reversed => leads_to(result, leg.drift(), leg.air_run())
+    :reversed => result is some(run) and leads_to(run, leg.drift(), leg.air_run())
     :speed_left_out => result == run_at_airspeed(leg)
   }
 
@@ -121,23 +128,32 @@ fn run_with(leg: Leg, wind_use: WindUse) -> Miles {
 
 // The run of a student who lets the wind turn the bird, but not change its speed: minutes / 2 miles
 // along the true run. With no drift, or no true run to follow, there's no such slip to make.
-fn run_at_airspeed(leg: Leg) -> Miles {
-  run = leg.ground_run()
-  if leg.drift() == plane.nowhere { return run }
-  run.resized(half_miles: leg.minutes) else run
+fn run_at_airspeed(leg: Leg) -> Miles? {
+  if leg.drift() == plane.nowhere { return none }
+  leg.ground_run().resized(half_miles: leg.minutes)
+}
+
+type Guess {
+  wind_use: WindUse,
+  // The run that the student would then have been working toward.
+  intended: Miles,
+  // The miles from there to the run that they reckoned, which the wind doesn't explain.
+  rest: Int,
 }
 
 // Any error can be put down to direction and distance, so the wind is blamed only if a slip with it
 // explains at least half of the miss.
-fn guess_wind_use(leg: Leg, reckoned: Miles) -> WindUse {
-  miss = reckoned.minus(leg.ground_run()).length()
-  if_left_out = reckoned.minus(run_with(leg, :left_out)).length()
-  if_reversed = reckoned.minus(run_with(leg, :reversed)).length()
-  if_speed_left_out = reckoned.minus(run_with(leg, :speed_left_out)).length()
-  least = min(min(if_left_out, if_reversed), if_speed_left_out)
-  if miss == 0 or 2 * least > miss { return :allowed_for }
-  if if_left_out == least { return :left_out }
-  if if_reversed == least { :reversed } else { :speed_left_out }
+fn guess_wind_use(leg: Leg, reckoned: Miles) -> Guess {
+  run = leg.ground_run()
+  miss = reckoned.minus(run).length()
+  var best = Guess { wind_use: :allowed_for, intended: run, rest: miss }
+  for slip in wind_slips {
+    intended = run_with(leg, slip) else continue
+    rest = reckoned.minus(intended).length()
+    if 2 * rest <= miss and rest < best.rest { best = Guess { wind_use: slip, intended, rest } }
+  }
+
+  best
 }
 
 // Returns how many of `miles` are due to the two steps' lengths, and not to the angle between them.

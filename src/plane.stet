@@ -60,6 +60,9 @@ pub fn Miles.resized(self, half_miles: Int) -> Miles? {
   }
 }
 
+// The exact part, in half miles, is h = half_miles × |miles| / √step_squared, and rounding it to a
+// mile takes only its whole part. That's the largest n with n² <= h². Since n² is whole, dropping
+// the fraction of h² can't change n, so the integer division and root lose nothing.
 fn resized_part(miles: Int, step_squared: Int, half_miles: Int) -> Int {
   halves = (half_miles * half_miles * miles * miles / step_squared).isqrt()
   if miles < 0 { -((halves + 1) / 2) } else { (halves + 1) / 2 }

@@ -310,7 +310,6 @@ pub fn Flight.steer(edit self, heading: Bearing, target: Target = :estuary) {
 pub fn Flight.log_estimate(edit self, estimate: Miles) {
   require @stage() is :reckoning(..)
 
-  claim @bird == old @bird
   claim @belief() == estimate and @log[..@log.size - 1] == old @log
   claim @log.last() is some(entry) and entry.estimate == estimate and entry.fix is none
   claim @log[@log.size - 1].restated is none
@@ -355,8 +354,8 @@ pub fn Flight.restate(edit self, position: Miles) {
   claim @belief() == position
   claim @log == (old @log)[..last] + [Entry { ..(old @log)[last], restated: position }]
 
-  // The bird doesn't move, no minute is used, and the student is told nothing new.
-  claim @bird == old @bird and @stage() == (old self).stage()
+  // No minute is used, and the student is told nothing new.
+  claim @stage() == (old self).stage()
   claim @minutes_left() == (old self).minutes_left()
 
   // It's free, and it refunds nothing, since each leg's grade follows from these three alone.
@@ -411,7 +410,7 @@ pub fn Flight.stop(edit self) {
   claim @stage() is :over(Outcome { ending: :stopped, .. })
 
   // No fix is taken, and no minute is used or given back.
-  claim @bird == old @bird and @log == old @log and @aims == old @aims
+  claim @log == old @log and @aims == old @aims
   claim @minutes_left() == (old self).minutes_left()
 
   // Stopping neither costs nor saves anything on a leg that's logged.

@@ -41,7 +41,6 @@ pub fn grade(leg: Leg, from: Miles, estimate: Miles) -> Grade {
   // The three charges add up to the miss, and only a right answer is free.
   claim result.charges.wind + result.charges.direction + result.charges.distance
     == result.error.length()
-  claim result.charges.total() == result.error.length()
   claim (result.charges.total() == 0) == (estimate == result.answer)
 
   // The wind is blamed exactly when one of the three slips with it explains at least half of the

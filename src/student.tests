@@ -76,5 +76,12 @@ test "README.md's first flight lands, and is flawless" {
 
   screen = player.press("")
   expect screen.contains("Landfall") and screen.contains("Steered well on 4 of 4 legs.")
+  expect screen.contains("Ashore 1 nm from the estuary,")
+  expect screen.contains("│ 0 nm from where you reckoned.")
   expect words_under_bars(screen) == "Flawless. A godwit would follow you anywhere."
+
+  // It goes on to study a leg, and then to fly again and leave out the drift.
+  expect player.press("\r").contains("Air run 115°   120 nm   +109    -51")
+  expect player.press("s").contains("2 knots from the right")
+  expect numbers_after(player.press("\rr115\r248, 449\rqd"), "Forgotten wind") == [24]
 }

@@ -32,6 +32,8 @@ pub fn worst(log: [Entry], track: [Miles]) -> WrongRestatement? {
 
   var found: WrongRestatement? = none
   for leg in 1..log.size + 1 {
+    // `found` is the answer for the legs so far, so a later one has to be farther out to replace
+    // it.
     invariant is_worst_before(leg, found, log, track)
 
     miles = wrong_miles(log, track, leg) else continue
